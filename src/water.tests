@@ -1,0 +1,34 @@
+import vectors { vec2 }
+
+fn after_spreading(point: Point, ticks: Int) -> Water {
+  var water = Water.new()
+  water.add_drop(point)
+  for _ in 0..ticks { water.spread() }
+  water
+}
+
+test "a drop opens into a patch, which stays where it fell" {
+  point = vec2(40.5, 32.5)
+  expect after_spreading(point, 0).soap.count(soap => soap > 0) == 1
+
+  later = after_spreading(point, 600)
+  expect 20 <= later.soap.count(soap => soap > 0) <= 100
+  expect later.soap_at(point) == later.soap.max()
+  expect later.soap_at(point + vec2(8.0, 0.0)) == 0
+}
+
+test "soap doesn't cross the island" {
+  water = after_spreading(vec2(40.0, 25.0), 600)
+  for cell, center in basin.centers { expect center.y > 20.0 or water.soap[cell] == 0 }
+}
+
+test "all of a drop lands in the water, wherever it's aimed" (x: F64, y: F64) {
+  expect after_spreading(vec2(x, y), 3).soap.sum() == soap_per_drop
+}
+
+test "the film between two cells is a blend of them" {
+  water = after_spreading(vec2(40.5, 32.5), 0)
+  expect water.soap_at(vec2(40.5, 32.5)) == soap_per_drop
+  expect water.soap_at(vec2(41.0, 32.5)) == soap_per_drop / 2
+  expect water.soap_at(vec2(41.5, 32.5)) == 0
+}
