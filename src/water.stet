@@ -1,5 +1,6 @@
 // The soap on the water. It's counted in whole units, so that rounding can't make or lose any.
 import ./basin { Cell, Point }
+import ./current
 
 // A point lies among four cells, and each has a share in it, out of `whole_share`.
 const share_steps = 16
@@ -10,12 +11,19 @@ pub const soap_per_drop = 40 * whole_share
 // Water with this much soap in a cell has no tension left for more soap to take away.
 pub const saturated = 4000
 
+// The tap drips once in this many ticks, and the surface flows while the drip spreads.
+pub const drip_period = 30
+pub const drip_ticks = 15
+
 pub type Water {
   pub readonly soap: List<Size>,
   pub readonly drops: Size = 0,  // How many have ever fallen in.
+  pub readonly drained: Size = 0,
+  pub readonly since_drip: Size = 0,
 }
   claim @soap.size == basin.cell_count
-  claim @soap.sum() == @drops * soap_per_drop
+  // All the soap that was ever dropped is on the water, or has gone down the drain.
+  claim @soap.sum() + @drained == @drops * soap_per_drop
 
 pub fn Water.new() -> Water { Water { soap: List.filled(basin.cell_count, 0) } }
 
@@ -26,17 +34,52 @@ pub fn Water.add_drop(edit self, point: Point) {
   @drops += 1
 }
 
-// Lets the film spread for one tick.
-pub fn Water.spread(edit self) {
-  claim @soap.sum() == (old @soap).sum()
+pub fn Water.tick(edit self) {
+  claim @drops == old @drops
+
+  spread(edit @soap)
+  if @since_drip < drip_ticks { drift(edit @soap) }
+  @drained += drain(edit @soap)
+  @since_drip = (@since_drip + 1) % drip_period
+}
+
+fn spread(edit soap: List<Size>) {
+  claim soap.sum() == (old soap).sum()
 
   for (a, b) in basin.links {
-    if @soap[a] > @soap[b] {
-      move_soap(edit @soap, a, b, spill(@soap[a], @soap[b]))
+    if soap[a] > soap[b] {
+      move_soap(edit soap, a, b, spill(soap[a], soap[b]))
     } else {
-      move_soap(edit @soap, b, a, spill(@soap[b], @soap[a]))
+      move_soap(edit soap, b, a, spill(soap[b], soap[a]))
     }
   }
+}
+
+// The tap clears water only by pushing the film away.
+fn drift(edit soap: List<Size>) {
+  claim soap.sum() == (old soap).sum()
+
+  for stream in current.streams {
+    move_soap(edit soap, stream.from, stream.to, soap[stream.from] * stream.portion / current.whole)
+  }
+}
+
+// Returns how much soap went down the drain.
+fn drain(edit soap: List<Size>) -> Size {
+  require soap.size == basin.cell_count
+  claim soap.sum() + result == (old soap).sum()
+  claim every cell in 0..basin.cell_count {
+    current.drain_cells.has(cell) or soap[cell] == (old soap)[cell]
+  }
+
+  var total: Size = 0
+  for cell in current.drain_cells {
+    gulp = soap[cell].ceil_div(5)
+    soap[cell] -= gulp
+    total += gulp
+  }
+
+  total
 }
 
 // How much soap runs from a cell to a cleaner neighbor in a tick. A thick film spreads fast and a

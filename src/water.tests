@@ -3,7 +3,7 @@ import vectors { vec2 }
 fn after_spreading(point: Point, ticks: Int) -> Water {
   var water = Water.new()
   water.add_drop(point)
-  for _ in 0..ticks { water.spread() }
+  for _ in 0..ticks { spread(edit water.soap) }
   water
 }
 
@@ -31,4 +31,44 @@ test "the film between two cells is a blend of them" {
   expect water.soap_at(vec2(40.5, 32.5)) == soap_per_drop
   expect water.soap_at(vec2(41.0, 32.5)) == soap_per_drop / 2
   expect water.soap_at(vec2(41.5, 32.5)) == 0
+}
+
+// A basin in which every cell has a tenth of a drop, or nearly.
+fn fouled() -> Water {
+  var water = Water.new()
+  for cell, center in basin.centers {
+    if cell % 10 == 0 { water.add_drop(center) }
+  }
+
+  for _ in 0..2000 { spread(edit water.soap) }
+  water
+}
+
+test "the tap pushes soap away, and none is lost until it reaches the drain" {
+  var water = Water.new()
+  water.add_drop(current.tap)
+  for _ in 0..200 { water.tick() }
+  expect water.soap_at(current.tap) < 10
+  expect water.soap.sum() == soap_per_drop and water.drained == 0
+}
+
+test "a drop beside the drain goes down it" {
+  var water = Water.new()
+  water.add_drop(current.drain + vec2(0.0, 4.0))
+  for _ in 0..600 { water.tick() }
+  expect water.drained > soap_per_drop * 9 / 10
+}
+
+test "a fouled basin clears slowly, from the tap and along the outer lane" {
+  var water = fouled()
+  before = water.soap.sum()
+  for _ in 0..100 { water.tick() }
+  expect water.soap.sum() > before * 85 / 100
+
+  for _ in 0..500 { water.tick() }
+  (outer, inner) = (water.soap_at(vec2(45.0, 37.0)), water.soap_at(vec2(45.0, 27.0)))
+  expect outer < inner / 2
+
+  for _ in 0..6000 { water.tick() }
+  expect water.soap.sum() < before / 10
 }
