@@ -59,6 +59,11 @@ fn point_in_first_half(along: F64, radius: F64) -> Point {
   vec2(spine_right + radius * angle.sin(), spine_y + radius * angle.cos())
 }
 
+// The way that the race goes at a point on the water.
+pub fn course_direction(point: Point) -> Point {
+  -from_spine(point).normalize_or_zero().perpendicular()
+}
+
 // The nearest point to `point` that is at least `margin` from both walls.
 pub fn afloat(point: Point, margin: F64) -> Point {
   out = from_spine(point)

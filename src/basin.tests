@@ -17,6 +17,7 @@ test "links join neighbors, and never cross the island" {
 
 test "the course runs counterclockwise from the left end of the lower straight" {
   expect point_at(0.0, 10.0) == vec2(20.0, 30.0)
+  expect course_direction(vec2(20.0, 30.0)) == vec2(1.0, 0.0)
   expect point_at(40.0, 10.0) == vec2(60.0, 30.0)
   expect (point_at(lap_length / 2.0, 10.0) - vec2(60.0, 10.0)).length() < 1e-9
 }

@@ -99,8 +99,14 @@ fn move_soap(edit soap: List<Size>, from: Cell, to: Cell, amount: Size) {
   soap[to] += amount
 }
 
+pub spec fn Water.is_even(self) -> Bool {
+  every soap in @soap { soap == @soap[0] }
+}
+
 // The thickness of the film at a point, blended from the cells around it.
 pub fn Water.soap_at(self, point: Point) -> Size {
+  claim if @is_even() { result == @soap[0] }
+
   shares_of(point).sum(((cell, share)) => @soap[cell] * share) / whole_share
 }
 

@@ -1,0 +1,101 @@
+// A paper boat's hull, and how the water moves it. Speeds are per tick.
+import vectors { vec2 }
+import ./basin { Point }
+import ./water { Water }
+
+pub type Side = left | right
+
+pub const half_length = 2.5
+pub const half_beam = 1.3
+
+// The water pulls on four points of the hull, which are this far along and across from its middle.
+const corner_along = 2.0
+const corner_across = 1.0
+
+// What one unit of pull adds to the speed ahead, the speed sideways and the spin.
+const thrust = 4.0e-6
+const slip = 0.5e-6
+const twist = 4.0e-6
+
+// What's left of each after a tick. The keel stops a slide far sooner than a glide.
+const glide = 0.975
+const slide = 0.8
+const whirl = 0.75
+
+// What's left of the speed after a tick of scraping along a wall, and how fast that turns the bow.
+const scrape = 0.9
+const glance = 0.12
+
+pub data Hull {
+  position: Point,
+  heading: F64 = 0.0,  // In radians, clockwise on the screen from pointing right.
+  velocity: Point = vec2(0.0, 0.0),
+  spin: F64 = 0.0,
+}
+
+// The sum of the water's pulls on a hull. `turn` is to the right.
+pub data Pull { ahead: Int, rightward: Int, turn: Int }
+
+pub fn Hull.forward(self) -> Point { vec2(@heading.cos(), @heading.sin()) }
+
+pub fn Hull.rightward(self) -> Point { @forward().perpendicular() }
+
+pub fn Hull.bow(self, side: Side) -> Point { @corner(corner_along, side) }
+
+pub fn Hull.stern(self, side: Side) -> Point { @corner(-corner_along, side) }
+
+fn Hull.corner(self, along: F64, side: Side) -> Point {
+  across = if side is :right { corner_across } else { -corner_across }
+  @position + @forward() * along + @rightward() * across
+}
+
+// The water pulls each corner outward, so only the differences between them move the boat. The
+// hull is pointed at both ends, so soap on the left of the stern swings the stern to the right, and
+// the bow to the left.
+pub fn Hull.pull(self, surface: Water) -> Pull {
+  claim if surface.is_even() { result == Pull { ahead: 0, rightward: 0, turn: 0 } }
+
+  bow_left = water.tension(surface.soap_at(@bow(:left)))
+  bow_right = water.tension(surface.soap_at(@bow(:right)))
+  stern_left = water.tension(surface.soap_at(@stern(:left)))
+  stern_right = water.tension(surface.soap_at(@stern(:right)))
+  Pull {
+    ahead: (bow_left + bow_right) - (stern_left + stern_right),
+    rightward: (bow_right + stern_right) - (bow_left + stern_left),
+    turn: (bow_right - bow_left) - (stern_right - stern_left),
+  }
+}
+
+// Moves the hull for one tick.
+pub fn Hull.sail(edit self, pull: Pull) {
+  ahead = @velocity.dot(@forward()) * glide + F64(pull.ahead) * thrust
+  sideways = @velocity.dot(@rightward()) * slide + F64(pull.rightward) * slip
+  @spin = @spin * whirl + F64(pull.turn) * twist
+  @heading += @spin
+  @velocity = @forward() * ahead + @rightward() * sideways
+  @move_by(@velocity)
+}
+
+// A wall stops the part of the move that goes into it, and turns the bow along itself, so that no
+// boat is stuck facing one.
+fn Hull.move_by(edit self, step: Point) {
+  wanted = @position + step
+  @position = basin.afloat(wanted, half_beam)
+  into_wall = (wanted - @position).normalize() else return
+  @velocity = (@velocity - into_wall * max(@velocity.dot(into_wall), 0.0)) * scrape
+  if @forward().dot(into_wall) > 0.0 {
+    // A boat that hits nearly head on is turned the way that the race goes.
+    escape = @forward() + basin.course_direction(@position) * 0.6
+    @heading += if into_wall.cross(escape) > 0.0 { glance } else { -glance }
+  }
+}
+
+// Pushes two hulls apart if they overlap. Paper doesn't bounce, so neither gains any speed.
+pub fn jostle(edit a: Hull, edit b: Hull) {
+  apart = b.position - a.position
+  overlap = 2.0 * half_beam - apart.length()
+  if overlap <= 0.0 { return }
+  shove = (apart.normalize() else a.rightward()) * (overlap / 2.0)
+  a.move_by(-shove)
+  b.move_by(shove)
+}

@@ -1,0 +1,81 @@
+// Water that has had this many drops in each cell.
+fn film_of(drops_per_cell: Int) -> Water {
+  var surface = Water.new()
+  for center in basin.centers {
+    for _ in 0..drops_per_cell { surface.add_drop(center) }
+  }
+
+  surface
+}
+
+// Water on which another boat has left drops all down the lower straight, some time ago.
+fn fouled_lane() -> Water {
+  var surface = Water.new()
+  for step in 0..12 {
+    surface.add_drop(vec2(20.0 + 2.0 * F64(step), 31.0 + 2.0 * F64(step % 2)))
+  }
+
+  for _ in 0..40 { surface.tick() }
+  surface
+}
+
+fn cruising(speed: F64) -> Hull {
+  Hull { position: vec2(25.0, 32.0), velocity: vec2(speed, 0.0) }
+}
+
+fn sailed(take boat: Hull, take surface: Water, ticks: Int) -> Hull {
+  for _ in 0..ticks {
+    surface.tick()
+    boat.sail(boat.pull(surface))
+  }
+
+  boat
+}
+
+fn after_drop(boat: Hull, side: Side, take surface: Water) -> Hull {
+  surface.add_drop(boat.stern(side))
+  sailed(boat, surface, 15)
+}
+
+test "a drop drives the boat ahead, and turns it to the drop's side" {
+  left = after_drop(cruising(0.0), :left, Water.new())
+  right = after_drop(cruising(0.0), :right, Water.new())
+  expect left.velocity.x > 0.08 and left.heading < -0.3 and left.position.y < 32.0
+  expect right.velocity.x > 0.08 and right.heading > 0.3 and right.position.y > 32.0
+  expect left.heading.is_near(-right.heading, 0.05)
+}
+
+test "a boat at rest on an even film stays where it is" (column: u8, row: u8, heading: i8) {
+  position = basin.afloat(vec2(F64(column) / 3.0, F64(row) / 6.0), half_beam + 0.01)
+  var boat = Hull { position, heading: F64(heading) }
+  boat.sail(boat.pull(film_of(each(0, 1))))
+  expect boat.position == position and boat.heading == F64(heading)
+}
+
+test "a drop does less in another boat's trail, and nothing on a thick film" {
+  on_clean = after_drop(cruising(0.1), :left, Water.new()).velocity.length()
+  on_trail = after_drop(cruising(0.1), :left, fouled_lane()).velocity.length()
+  expect on_trail < on_clean * 0.8
+  expect after_drop(cruising(0.0), :left, film_of(1)).velocity == vec2(0.0, 0.0)
+}
+
+test "soap ahead of the bow holds a boat back" {
+  var surface = Water.new()
+  surface.add_drop(vec2(27.0, 32.0))
+  expect cruising(0.0).pull(surface).ahead < 0
+}
+
+test "a boat that runs into a wall stays afloat, and is turned along the course" {
+  way = each(1.0, -1.0)
+  start = Hull { position: vec2(30.0, 32.0), heading: way * 1.57, velocity: vec2(0.0, way * 0.4) }
+  boat = sailed(start, Water.new(), 60)
+  expect basin.is_water(boat.position) and boat.forward().x > 0.8
+}
+
+test "boats that overlap are parted, even from the same spot" {
+  var a = cruising(0.0), b = cruising(0.0)
+  b.position.x += each(0.0, 1.0)
+  jostle(edit a, edit b)
+  expect (a.position - b.position).length().is_near(2.0 * half_beam, 1e-9)
+  expect a.velocity == vec2(0.0, 0.0) and b.velocity == vec2(0.0, 0.0)
+}
