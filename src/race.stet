@@ -1,0 +1,135 @@
+// The rules of a race, which are the same for every boat, whoever steers it.
+import ./basin { Point }
+import ./hull { Hull, Side }
+import ./water { Water }
+
+pub const ticks_per_second = 20
+pub const laps = 3
+pub const boat_count = 4
+pub const drops_per_boat = 120
+
+// The dropper takes this long to fill again.
+pub const refill_ticks = 5
+
+// A boat is out of the race if it hasn't finished this long after its last drop.
+pub const last_glide_ticks = 6 * ticks_per_second
+
+// How far round the course the start and finish line is.
+pub const line_distance = 10.0
+
+// Progress is counted in marks, which divide the lap evenly.
+pub const marks_per_lap = 10_000
+pub const finish_mark = laps * marks_per_lap
+
+pub type Entry = Int where 0 <= it < boat_count
+pub type Mark = Int where 0 <= it < marks_per_lap
+pub type Status = racing | finished(tick: Size) | stranded
+
+pub data Boat {
+  hull: Hull,
+  progress: Int,  // Marks past the line, over all laps. Going backward takes them off again.
+  drops_left: Size = drops_per_boat,
+  since_drop: Size = refill_ticks,
+  status: Status = :racing,
+}
+
+pub type Race {
+  pub readonly surface: Water,
+  pub readonly boats: [Boat; boat_count],
+  pub readonly ticks: Size = 0,
+}
+  // Every drop on the water was paid for by a boat.
+  claim @surface.drops + @boats.sum(boat => boat.drops_left) == boat_count * drops_per_boat
+  claim every boat in @boats {
+    if boat.status is :finished(_) { boat.progress >= finish_mark }
+  }
+
+// `lanes` gives each boat's place on the line, counting from the island.
+pub fn Race.new(lanes: [Entry; boat_count]) -> Race {
+  claim every boat in result.boats { boat.drops_left == drops_per_boat and boat.status is :racing }
+
+  boats = [on_line(lanes[0]), on_line(lanes[1]), on_line(lanes[2]), on_line(lanes[3])]
+  Race { surface: Water.new(), boats }
+}
+
+fn on_line(lane: Entry) -> Boat {
+  radius = basin.middle_radius + 3.2 * (F64(lane) - 1.5)
+  position = basin.point_at(line_distance - hull.half_length, radius)
+  Boat { hull: Hull { position }, progress: progress_at(0, mark_at(position)) }
+}
+
+pub fn Boat.can_release(self) -> Bool {
+  @status is :racing and @drops_left > 0 and @since_drop >= refill_ticks
+}
+
+// The lap that the boat is on, counting from 1.
+pub fn Boat.lap(self) -> Int { (@progress / marks_per_lap + 1).clamp(1, laps) }
+
+// Lets a drop fall from one side of a boat's stern, if it can.
+pub fn Race.release(edit self, entry: Entry, side: Side) {
+  claim every other in 0..boat_count {
+    @boats[other].drops_left
+      == (old @boats)[other].drops_left
+        - if other == entry and (old @boats)[entry].can_release() { 1 } else { 0 }
+  }
+
+  if not @boats[entry].can_release() { return }
+  @surface.add_drop(@boats[entry].hull.stern(side))
+  @boats[entry].drops_left -= 1
+  @boats[entry].since_drop = 0
+}
+
+pub fn Race.tick(edit self) {
+  claim every entry in 0..boat_count { @boats[entry].drops_left == (old @boats)[entry].drops_left }
+
+  @ticks += 1
+  @surface.tick()
+  for edit boat in @boats { boat.hull.sail(boat.hull.pull(@surface)) }
+  for second in 1..boat_count {
+    for first in 0..second {
+      @boats.edit_two(first, second, (a, b) => hull.jostle(edit a.hull, edit b.hull))
+    }
+  }
+
+  for edit boat in @boats { boat.judge(@ticks) }
+}
+
+// Brings a boat's progress and status up to date after it has moved.
+fn Boat.judge(edit self, now: Size) {
+  if @status is not :racing { return }
+  @since_drop += 1
+  @progress = progress_at(@progress, mark_at(@hull.position))
+  if @progress >= finish_mark {
+    @status = :finished(now)
+  } else if @drops_left == 0 and @since_drop >= last_glide_ticks {
+    @status = :stranded
+  }
+}
+
+fn mark_at(point: Point) -> Mark {
+  lap_fraction = (basin.distance_along(point) - line_distance) / basin.lap_length
+  mark = (lap_fraction * F64(marks_per_lap)).floor().to_int() else panic("a boat is nowhere")
+  mark.floor_mod(marks_per_lap)
+}
+
+// The progress of a boat that has moved to `mark`, by the shorter way round.
+fn progress_at(before: Int, mark: Mark) -> Int {
+  claim result.floor_mod(marks_per_lap) == mark
+  claim (result - before).abs() <= marks_per_lap / 2
+
+  before + (mark - before + marks_per_lap / 2).floor_mod(marks_per_lap) - marks_per_lap / 2
+}
+
+pub fn Race.is_over(self) -> Bool { @boats.all(boat => boat.status is not :racing) }
+
+// The boats from first to last: the finishers by their time, and then the rest by how far they got.
+pub fn Race.standings(self) -> List<Entry> {
+  var entries = List<Entry>()
+  for entry in 0..boat_count { entries.push(entry) }
+  entries.sorted_by(entry => rank(@boats[entry]))
+}
+
+// Of two boats that finish in the same tick, the one that's farther past the line is ahead.
+fn rank(boat: Boat) -> (Int, Int) {
+  (if boat.status is :finished(tick) { tick } else { Int.max_value() }, -boat.progress)
+}

@@ -1,0 +1,80 @@
+fn new_race() -> Race { Race.new([0, 1, 2, 3]) }
+
+// Carries a boat round the middle of the course by hand, a few cells in each tick.
+fn tow(edit race: Race, entry: Entry, distance: F64) {
+  from = basin.distance_along(race.boats[entry].hull.position)
+  for step in 1..=100 {
+    race.boats[entry].hull.position = basin.point_at(from + distance * F64(step) / 100.0, 12.0)
+    race.tick()
+  }
+}
+
+test "without a drop, nobody moves" {
+  var race = new_race()
+  for _ in 0..100 { race.tick() }
+  expect race.boats.map(boat => boat.hull) == new_race().boats.map(boat => boat.hull)
+  expect race.boats.all(boat => boat.progress == race.boats[0].progress and boat.progress < 0)
+}
+
+test "a drop costs one, and the dropper has to fill before the next" {
+  var race = new_race()
+  race.release(0, :left)
+  race.release(0, :right)
+  expect race.boats.map(boat => boat.drops_left) == [119, 120, 120, 120]
+  for _ in 0..refill_ticks { race.tick() }
+  race.release(0, :right)
+  expect race.boats[0].drops_left == 118 and race.surface.drops == 2
+}
+
+test "a boat finishes after three laps, and not before" {
+  var race = new_race()
+  tow(edit race, 0, 3.0 * basin.lap_length + hull.half_length - 0.5)
+  expect race.boats[0].status is :racing and race.boats[0].lap() == 3
+  tow(edit race, 0, 1.0)
+  expect race.boats[0].status is :finished(_) and not race.boats[0].can_release()
+}
+
+test "crossing the line back and forth, or going round backward, earns no lap" {
+  var race = new_race()
+  for _ in 0..5 {
+    tow(edit race, 0, 10.0)
+    tow(edit race, 0, -10.0)
+  }
+
+  expect race.boats[0].lap() == 1
+  tow(edit race, 0, -3.5 * basin.lap_length)
+  expect race.boats[0].status is :racing and race.standings().last() == 0
+}
+
+test "finishers place by their time, and the rest by their distance" {
+  var race = new_race()
+  tow(edit race, 3, 20.0)
+  tow(edit race, 2, 3.1 * basin.lap_length)
+  tow(edit race, 1, 3.3 * basin.lap_length)
+  expect race.standings() == [2, 1, 3, 0]
+}
+
+test "boats that squander their drops are stranded, which ends the race" {
+  var race = new_race()
+  for _ in 0..drops_per_boat * refill_ticks + last_glide_ticks {
+    for entry in 0..boat_count { race.release(entry, :left) }
+    race.tick()
+  }
+
+  expect race.is_over() and race.boats.all(boat => boat.status is :stranded)
+}
+
+test "however they're steered, boats stay afloat and never jump" (orders: List<(Entry, Side)>) {
+  var race = new_race()
+  for (entry, side) in orders.first_items(60) {
+    race.release(entry, side)
+    for _ in 0..3 {
+      before = race.boats
+      race.tick()
+      for at, boat in race.boats {
+        expect basin.is_water(boat.hull.position)
+        expect (boat.hull.position - before[at].hull.position).length() < 2.0
+      }
+    }
+  }
+}
