@@ -1,0 +1,34 @@
+// The film as it can be seen. The screen draws this, and it's all that a rival knows of the water.
+import ./basin { Cell, Point }
+import ./water { Water }
+
+// Each shade is an equal step of lost tension, from clean water to water where a drop does nothing.
+pub const thickest = 15
+pub type Shade = Int where 0 <= it <= thickest
+
+pub type Film { shades: List<Shade> } where shades.size == basin.cell_count
+
+pub fn Film.new(surface: Water) -> Film {
+  Film { shades: surface.soap.map(soap => shade_of(soap)) }
+}
+
+pub fn Film.shade_in(self, cell: Cell) -> Shade { @shades[cell] }
+
+pub fn Film.shade_at(self, point: Point) -> Shade { @shades[basin.cell_at(point)] }
+
+fn shade_of(soap: Size) -> Shade {
+  clean = water.tension(0)
+  ((clean - water.tension(soap)) * thickest + clean / 2) / clean
+}
+
+test "more soap never looks cleaner" {
+  expect shade_of(0) == 0 and shade_of(water.saturated) == thickest
+  for soap in 0..2 * water.saturated { expect shade_of(soap) <= shade_of(soap + 1) }
+}
+
+test "a drop can still be seen half a minute later" {
+  var surface = Water.new()
+  surface.add_drop(basin.point_at(30.0, 7.0))
+  for _ in 0..600 { surface.tick() }
+  expect Film(surface).shades.count(shade => shade > 0) >= 20
+}
