@@ -12,7 +12,7 @@ pub const tap_cells: List<Cell> = cells_around(tap)
 pub const drain_cells: List<Cell> = cells_around(drain)
 
 // The area of clean surface that the tap adds in a tick, in cells, while a drip is spreading.
-const tap_flow = 2.4
+const tap_flow = 3.6
 
 pub const whole = 4096
 pub type Portion = Int where 0 <= it <= whole
@@ -58,7 +58,7 @@ fn water_levels() -> List<F64> {
   }
 
   var levels = List.filled(basin.cell_count, 0.0)
-  for _ in 0..600 {
+  for _ in 0..200 {
     for cell, around in neighbors {
       var pressure = inflow[cell], total_depth = 0.0
       for (other, link_depth) in around {
@@ -66,7 +66,7 @@ fn water_levels() -> List<F64> {
         total_depth += link_depth
       }
 
-      levels[cell] += 1.92 * (pressure / total_depth - levels[cell])
+      levels[cell] += 1.95 * (pressure / total_depth - levels[cell])
     }
   }
 

@@ -13,12 +13,12 @@ const corner_along = 2.0
 const corner_across = 1.0
 
 // What one unit of pull adds to the speed ahead, the speed sideways and the spin.
-const thrust = 4.0e-6
+const thrust = 9.0e-6
 const slip = 0.5e-6
-const twist = 4.0e-6
+const twist = 8.5e-6
 
 // What's left of each after a tick. The keel stops a slide far sooner than a glide.
-const glide = 0.975
+const glide = 0.98
 const slide = 0.8
 const whirl = 0.75
 
@@ -39,6 +39,9 @@ pub data Pull { ahead: Int, rightward: Int, turn: Int }
 pub fn Hull.forward(self) -> Point { vec2(@heading.cos(), @heading.sin()) }
 
 pub fn Hull.rightward(self) -> Point { @forward().perpendicular() }
+
+// The heading once the spin has died away.
+pub fn Hull.settled_heading(self) -> F64 { @heading + @spin * whirl / (1.0 - whirl) }
 
 pub fn Hull.bow(self, side: Side) -> Point { @corner(corner_along, side) }
 

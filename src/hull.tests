@@ -8,14 +8,15 @@ fn film_of(drops_per_cell: Int) -> Water {
   surface
 }
 
-// Water on which another boat has left drops all down the lower straight, some time ago.
-fn fouled_lane() -> Water {
+// Water on which other boats have left drops all over the lower straight, some time ago. It's
+// fouled from wall to wall, since the edge of a trail would give a push of its own.
+fn fouled_straight() -> Water {
   var surface = Water.new()
-  for step in 0..12 {
-    surface.add_drop(vec2(20.0 + 2.0 * F64(step), 31.0 + 2.0 * F64(step % 2)))
+  for x in 14..44 by 3 {
+    for y in 26..39 by 3 { surface.add_drop(vec2(F64(x), F64(y))) }
   }
 
-  for _ in 0..40 { surface.tick() }
+  for _ in 0..200 { surface.tick() }
   surface
 }
 
@@ -37,6 +38,12 @@ fn after_drop(boat: Hull, side: Side, take surface: Water) -> Hull {
   sailed(boat, surface, 15)
 }
 
+// How much faster a boat goes for one drop than it would have without.
+fn speed_gained(surface: Water) -> F64 {
+  with_drop = after_drop(cruising(0.1), :left, surface)
+  with_drop.velocity.length() - sailed(cruising(0.1), surface, 15).velocity.length()
+}
+
 test "a drop drives the boat ahead, and turns it to the drop's side" {
   left = after_drop(cruising(0.0), :left, Water.new())
   right = after_drop(cruising(0.0), :right, Water.new())
@@ -52,10 +59,8 @@ test "a boat at rest on an even film stays where it is" (column: u8, row: u8, he
   expect boat.position == position and boat.heading == F64(heading)
 }
 
-test "a drop does less in another boat's trail, and nothing on a thick film" {
-  on_clean = after_drop(cruising(0.1), :left, Water.new()).velocity.length()
-  on_trail = after_drop(cruising(0.1), :left, fouled_lane()).velocity.length()
-  expect on_trail < on_clean * 0.8
+test "a drop does less where other boats have been, and nothing on a thick film" {
+  expect speed_gained(fouled_straight()) < speed_gained(Water.new()) * 0.6
   expect after_drop(cruising(0.0), :left, film_of(1)).velocity == vec2(0.0, 0.0)
 }
 

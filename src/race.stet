@@ -17,6 +17,9 @@ pub const last_glide_ticks = 6 * ticks_per_second
 // How far round the course the start and finish line is.
 pub const line_distance = 10.0
 
+// Each lane starts this much farther back than the longer one outside it.
+const stagger = 0.7
+
 // Progress is counted in marks, which divide the lap evenly.
 pub const marks_per_lap = 10_000
 pub const finish_mark = laps * marks_per_lap
@@ -54,7 +57,8 @@ pub fn Race.new(lanes: [Entry; boat_count]) -> Race {
 
 fn on_line(lane: Entry) -> Boat {
   radius = basin.middle_radius + 3.2 * (F64(lane) - 1.5)
-  position = basin.point_at(line_distance - hull.half_length, radius)
+  setback = hull.half_length + stagger * F64(boat_count - 1 - lane)
+  position = basin.point_at(line_distance - setback, radius)
   Boat { hull: Hull { position }, progress: progress_at(0, mark_at(position)) }
 }
 

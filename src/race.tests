@@ -13,7 +13,8 @@ test "without a drop, nobody moves" {
   var race = new_race()
   for _ in 0..100 { race.tick() }
   expect race.boats.map(boat => boat.hull) == new_race().boats.map(boat => boat.hull)
-  expect race.boats.all(boat => boat.progress == race.boats[0].progress and boat.progress < 0)
+  expect race.boats.map(boat => boat.progress) == new_race().boats.map(boat => boat.progress)
+  expect race.boats.all(boat => boat.progress < 0)
 }
 
 test "a drop costs one, and the dropper has to fill before the next" {
@@ -28,7 +29,8 @@ test "a drop costs one, and the dropper has to fill before the next" {
 
 test "a boat finishes after three laps, and not before" {
   var race = new_race()
-  tow(edit race, 0, 3.0 * basin.lap_length + hull.half_length - 0.5)
+  to_line = line_distance - basin.distance_along(race.boats[0].hull.position)
+  tow(edit race, 0, to_line + 3.0 * basin.lap_length - 0.5)
   expect race.boats[0].status is :racing and race.boats[0].lap() == 3
   tow(edit race, 0, 1.0)
   expect race.boats[0].status is :finished(_) and not race.boats[0].can_release()

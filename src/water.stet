@@ -6,10 +6,10 @@ import ./current
 const share_steps = 16
 const whole_share = share_steps * share_steps
 
-pub const soap_per_drop = 40 * whole_share
+pub const soap_per_drop = 18 * whole_share
 
 // Water with this much soap in a cell has no tension left for more soap to take away.
-pub const saturated = 4000
+pub const saturated = 3000
 
 // The tap drips once in this many ticks, and the surface flows while the drip spreads.
 pub const drip_period = 30
@@ -131,7 +131,9 @@ fn split_coordinate(at: F64, size: Size) -> (Size, Size) {
 }
 
 // How hard water with this much soap pulls on a hull. The first soap takes away the most.
-pub fn tension(soap: Size) -> Size { max(max(2 * saturated - 4 * soap, saturated - soap), 0) }
+pub fn tension(soap: Size) -> Size {
+  max(max(6000 - 7 * soap, 4600 - 3 * soap), max(saturated - soap, 0))
+}
 
 // A drop's push is the tension that it takes away.
 pub proof fn soap_robs_later_drops(cleaner: Size, soapier: Size, added: Size) {

@@ -12,7 +12,7 @@ test "a drop opens into a patch, which stays where it fell" {
   expect after_spreading(point, 0).soap.count(soap => soap > 0) == 1
 
   later = after_spreading(point, 600)
-  expect 20 <= later.soap.count(soap => soap > 0) <= 100
+  expect 10 <= later.soap.count(soap => soap > 0) <= 50
   expect later.soap_at(point) == later.soap.max()
   expect later.soap_at(point + vec2(8.0, 0.0)) == 0
 }
@@ -33,7 +33,7 @@ test "the film between two cells is a blend of them" {
   expect water.soap_at(vec2(41.5, 32.5)) == 0
 }
 
-// A basin in which every cell has a tenth of a drop, or nearly.
+// A basin in which every cell has about a tenth of a drop.
 fn fouled() -> Water {
   var water = Water.new()
   for cell, center in basin.centers {

@@ -1,0 +1,44 @@
+// One race between the player and three rivals.
+import random
+import ./film { Film }
+import ./hull { Side }
+import ./pilot { Level, Pilot, Temper }
+import ./race { Boat, Entry, Race }
+
+pub const player: Entry = 0
+
+const rivals: [(Entry, Temper); 3] = [(1, :hugger), (2, :purist), (3, :spoiler)]
+
+pub type Heat {
+  pub readonly race: Race,
+  pilots: List<(Entry, Pilot)>,
+  // A key that's pressed while the dropper is filling waits for it, so that quick taps aren't lost.
+  wanted: Side? = none,
+}
+
+// The seed draws the lanes, and varies the rivals' timing.
+pub fn Heat.new(seed: Int, level: Level) -> Heat {
+  var lanes: [Entry; race.boat_count] = [0, 1, 2, 3], rng = random.new(seed)
+  rng.shuffle(edit lanes)
+  pilots =
+    rivals.map(((entry, temper)) => (entry, Pilot(temper, level, random.stream(seed, entry))))
+  Heat { race: Race(lanes), pilots }
+}
+
+// What the screen shows of the water, and what the rivals steer by.
+pub fn Heat.film(self) -> Film { Film(@race.surface) }
+
+pub fn Heat.own_boat(self) -> Boat { @race.boats[player] }
+
+pub fn Heat.ask_for_drop(edit self, side: Side) { @wanted = side }
+
+pub fn Heat.tick(edit self) {
+  // Every pilot decides before any drop falls, so none sees another's move early.
+  (seen, boats) = (@film(), @race.boats)
+  for edit rival in @pilots {
+    if rival.1.decide(seen, boats, rival.0) is some(side) { @race.release(rival.0, side) }
+  }
+
+  if @own_boat().can_release() and @wanted.take() is some(side) { @race.release(player, side) }
+  @race.tick()
+}

@@ -1,0 +1,59 @@
+import ./basin
+
+// Runs a whole heat in which a pilot presses the player's keys.
+fn raced(seed: Int, level: Level, own_level: Level) -> Heat {
+  var heat = Heat(seed, level), stand_in = Pilot(:spoiler, own_level, random.new(seed + 1000))
+  while not heat.race.is_over() {
+    if stand_in.decide(heat.film(), heat.race.boats, player) is some(side) {
+      heat.ask_for_drop(side)
+    }
+
+    heat.tick()
+    expect heat.race.ticks < 300 * race.ticks_per_second
+    expect heat.race.boats.all(boat => basin.is_water(boat.hull.position))
+  }
+
+  heat
+}
+
+test "at every level, heats come to an end and nearly every boat finishes" {
+  set_time_limit(120s)
+  level = each(Level.all)
+  var finishers = 0
+  for seed in 0..5 {
+    finishers += raced(seed, level, level).race.boats.count(boat => boat.status is :finished(_))
+  }
+
+  expect finishers >= 17
+}
+
+test "the player can win, and that's harder at a higher level" {
+  set_time_limit(120s)
+  var wins = [0, 0]
+  for seed in 0..6 {
+    if raced(seed, :gentle, :keen).race.standings()[0] == player { wins[0] += 1 }
+    if raced(seed, :ruthless, :keen).race.standings()[0] == player { wins[1] += 1 }
+  }
+
+  expect wins[0] >= 3 and wins[0] > wins[1]
+}
+
+test "rivals get past a player who never moves" {
+  set_time_limit(120s)
+  var heat = Heat(each(0..3), :keen)
+  for _ in 0..180 * race.ticks_per_second { heat.tick() }
+  expect heat.race.boats.count(boat => boat.status is :finished(_)) == 3
+  expect heat.own_boat().drops_left == race.drops_per_boat
+}
+
+test "a key that's pressed while the dropper fills is kept, but only one" {
+  var heat = Heat(0, :keen)
+  for _ in 0..3 {
+    heat.ask_for_drop(:left)
+    heat.tick()
+  }
+
+  expect heat.own_boat().drops_left == race.drops_per_boat - 1
+  for _ in 0..40 { heat.tick() }
+  expect heat.own_boat().drops_left == race.drops_per_boat - 2
+}
