@@ -116,3 +116,27 @@ pub fn cell_in(column: Int, row: Int) -> Cell {
 pub fn cell_at(point: Point) -> Cell {
   cell_in(point.x.to_int_clamped(0, width), point.y.to_int_clamped(0, height))
 }
+
+// A point lies among four cells, and each has a share in it, out of `whole_share`.
+const share_steps = 16
+pub const whole_share = share_steps * share_steps
+
+pub fn shares_of(point: Point) -> [(Cell, Size); 4] {
+  (column, right) = split_coordinate(point.x, width)
+  (row, below) = split_coordinate(point.y, height)
+  (left, above) = (share_steps - right, share_steps - below)
+  [
+    (cell_in(column, row), left * above),
+    (cell_in(column + 1, row), right * above),
+    (cell_in(column, row + 1), left * below),
+    (cell_in(column + 1, row + 1), right * below),
+  ]
+}
+
+// The last column or row whose middle is before `at`, and how many steps past that middle it is.
+fn split_coordinate(at: F64, size: Size) -> (Size, Size) {
+  claim result.1 < share_steps
+
+  steps = ((at - 0.5) * F64(share_steps)).round().to_int_clamped(0, size * share_steps)
+  (steps / share_steps, steps % share_steps)
+}

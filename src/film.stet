@@ -1,5 +1,5 @@
 // The film as it can be seen. The screen draws this, and it's all that a rival knows of the water.
-import ./basin { Cell, Point }
+import ./basin { Point }
 import ./water { Water }
 
 // Each shade is an equal step of lost tension, from clean water to water where a drop does nothing.
@@ -12,9 +12,13 @@ pub fn Film.new(surface: Water) -> Film {
   Film { shades: surface.soap.map(soap => shade_of(soap)) }
 }
 
-pub fn Film.shade_in(self, cell: Cell) -> Shade { @shades[cell] }
-
 pub fn Film.shade_at(self, point: Point) -> Shade { @shades[basin.cell_at(point)] }
+
+// The shade between the middles of cells, which smooths the film on a large screen.
+pub fn Film.blended_shade_at(self, point: Point) -> Shade {
+  total = basin.shares_of(point).sum(((cell, share)) => @shades[cell] * share)
+  (total + basin.whole_share / 2) / basin.whole_share
+}
 
 fn shade_of(soap: Size) -> Shade {
   clean = water.tension(0)

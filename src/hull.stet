@@ -40,8 +40,10 @@ pub fn Hull.forward(self) -> Point { vec2(@heading.cos(), @heading.sin()) }
 
 pub fn Hull.rightward(self) -> Point { @forward().perpendicular() }
 
-// The heading once the spin has died away.
-pub fn Hull.settled_heading(self) -> F64 { @heading + @spin * whirl / (1.0 - whirl) }
+// The way that the bow will point once the spin has died away.
+pub fn Hull.settled_forward(self) -> Point {
+  Hull { ..self, heading: @heading + @spin * whirl / (1.0 - whirl) }.forward()
+}
 
 pub fn Hull.bow(self, side: Side) -> Point { @corner(corner_along, side) }
 

@@ -73,7 +73,7 @@ fn Pilot.is_due(self, boat: Boat, patience: F64) -> Bool {
 
 // How far to the right the hull has still to turn to face `target`, once its spin has died away.
 fn bearing(boat: Hull, target: Point) -> F64 {
-  facing = Hull { ..boat, heading: boat.settled_heading() }.forward()
+  facing = boat.settled_forward()
   toward = target - boat.position
   facing.cross(toward).atan2(facing.dot(toward))
 }

@@ -1,10 +1,6 @@
 // The soap on the water. It's counted in whole units, so that rounding can't make or lose any.
-import ./basin { Cell, Point }
+import ./basin { Cell, Point, shares_of, whole_share }
 import ./current
-
-// A point lies among four cells, and each has a share in it, out of `whole_share`.
-const share_steps = 16
-const whole_share = share_steps * share_steps
 
 pub const soap_per_drop = 18 * whole_share
 
@@ -108,26 +104,6 @@ pub fn Water.soap_at(self, point: Point) -> Size {
   claim if @is_even() { result == @soap[0] }
 
   shares_of(point).sum(((cell, share)) => @soap[cell] * share) / whole_share
-}
-
-fn shares_of(point: Point) -> [(Cell, Size); 4] {
-  (column, right) = split_coordinate(point.x, basin.width)
-  (row, below) = split_coordinate(point.y, basin.height)
-  (left, above) = (share_steps - right, share_steps - below)
-  [
-    (basin.cell_in(column, row), left * above),
-    (basin.cell_in(column + 1, row), right * above),
-    (basin.cell_in(column, row + 1), left * below),
-    (basin.cell_in(column + 1, row + 1), right * below),
-  ]
-}
-
-// The last column or row whose middle is before `at`, and how many steps past that middle it is.
-fn split_coordinate(at: F64, size: Size) -> (Size, Size) {
-  claim result.1 < share_steps
-
-  steps = ((at - 0.5) * F64(share_steps)).round().to_int_clamped(0, size * share_steps)
-  (steps / share_steps, steps % share_steps)
 }
 
 // How hard water with this much soap pulls on a hull. The first soap takes away the most.
