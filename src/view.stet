@@ -1,16 +1,82 @@
 // What the screen shows, and what each key does.
 import extra/term_ui as ui
-import ./app { App }
+import extra/tui { Key, Style }
+import ./app { App, Command }
 import ./picture
+import ./pilot { Level }
 import ./race
+
+table command_for(key: Key) -> Command? {
+  :left or :char('a' | 'A')         => :drop(:left)
+  :right or :char('d' | 'D')        => :drop(:right)
+  :char('1')                        => :choose(:gentle)
+  :char('2')                        => :choose(:keen)
+  :char('3')                        => :choose(:ruthless)
+  :enter                            => :confirm
+  :escape or :char(' ' | 'p' | 'P') => :pause
+  :char('r' | 'R')                  => :restart
+  else                              => none
+}
 
 // This runs again after every key or timer, so it changes the state only inside a handler.
 pub fn show(edit app: App) {
-  if ui.every("tick", 1s / race.ticks_per_second) { app.tick() }
-  if ui.is_pressed(:left) { app.drop(:left) }
-  if ui.is_pressed(:right) { app.drop(:right) }
-  if ui.is_pressed(:char('q')) { ui.quit() }
+  ui.intercept_keys(event => {
+    :key(key, :plain) = event else return false
+    if key is :char('q' | 'Q') { ui.quit() }
+    if command_for(key) is some(command) { app.obey(command) }
+    true
+  })
 
-  ui.label("Drops: {app.heat.own_boat().drops_left}")
+  if app.is_running() and ui.every("tick", 1s / race.ticks_per_second) { app.tick() }
+
+  ui.label("Drops {app.heat.own_boat().drops_left}")
   ui.canvas((edit frame) => picture.draw(edit frame, app.heat))
+
+  match app.phase {
+    :title => title(app.level)
+    :paused => box("Paused", () => ui.label("Space carry on    R start again    Q quit"))
+    :results => box("Results", () => next_race(app.level))
+    :countdown(_) | :racing => {}
+  }
+}
+
+fn box(heading: Str, children: fn()) {
+  ui.dialog(heading, heading, width: :fixed(64), gap: 1, children)
+}
+
+fn title(level: Level) {
+  box("The Soap Boat Regatta", () => {
+    ui.text(
+      "Race your paper boat three laps, counterclockwise. A drop of soap behind it lets the "
+        + "cleaner water ahead pull it on."
+    )
+    ui.column(() => {
+      ui.label("← or A   drop on the left:  push on and turn left", style: Style { bold: true })
+      ui.label("→ or D   drop on the right: push on and turn right", style: Style { bold: true })
+    })
+
+    ui.text(
+      "Take turns to go straight. You have {race.drops_per_boat} drops, as each rival does, and "
+        + "they do little where there's soap already. Find clean water, and foul theirs. The tap "
+        + "rinses the outside lane first."
+    )
+    next_race(level)
+  })
+}
+
+fn next_race(chosen: Level) {
+  ui.column(() => {
+    ui.row(gap: 2, () => {
+      ui.label("Rivals:")
+      for level in Level.all {
+        text = "{Int(level) + 1} {level.name}"
+        is_chosen = level == chosen
+        ui.label(if is_chosen { "[{text}]" } else { " {text} " }, style: Style {
+          reverse: is_chosen,
+        })
+      }
+    })
+
+    ui.label("Enter race    Q quit")
+  })
 }

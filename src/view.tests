@@ -1,10 +1,55 @@
 // A Session runs the view with no terminal.
 
-test "an arrow key spends a drop at the next tick" {
-  var app = App(1), session = ui.Session.new((80, 24))
-  session.send_keys("\x1b[D")
-  _ = session.render((edit provider) => with ui.View = edit provider { show(edit app) })
-  session.advance(50ms)
-  frame = session.render((edit provider) => with ui.View = edit provider { show(edit app) })
-  expect frame.text().contains("Drops: 119")
+const left = "\x1b[D"
+const right = "\x1b[C"
+
+type Game { app: App, session: ui.Session }
+
+fn game_of(take app: App, size: (Int, Int) = (80, 24)) -> Game {
+  Game { app, session: ui.Session.new(size) }
+}
+
+fn Game.screen(edit self) -> Text {
+  @session.render((edit provider) => with ui.View = edit provider { show(edit @app) }).text()
+}
+
+// Types the keys, lets some ticks pass, and returns the text on the screen.
+fn Game.play(edit self, keys: Str, ticks: Int = 0) -> Text {
+  @session.send_keys(keys)
+  for _ in 0..ticks {
+    _ = @screen()
+    @session.advance(50ms)
+  }
+
+  @screen()
+}
+
+test "the title explains the keys, and lets the level be chosen" {
+  var game = game_of(App(1))
+  expect game.screen().contains("drop on the left") and game.screen().contains("[1 gentle]")
+  expect game.play("3").contains("[3 ruthless]")
+  expect not game.play("\r").contains("Regatta")
+}
+
+test "each steering key spends a drop, and turns the boat its way" {
+  (key, turn) = each((left, -1.0), ("a", -1.0), ("A", -1.0), (right, 1.0), ("d", 1.0))
+  var game = game_of(App(1))
+  _ = game.play("\r", 60)
+  expect game.play(key, 3).contains("Drops 119")
+  expect game.app.heat.own_boat().hull.heading.sign() == turn
+}
+
+test "Space pauses, with no timer left running, and R then starts again" {
+  var game = game_of(App(1))
+  _ = game.play("\r", 60)
+  _ = game.play(left, 1)
+  expect game.play(" ").contains("Paused") and game.session.next_timeout() is none
+  expect game.play("r").contains("Drops 120")
+}
+
+test "Q quits from anywhere" {
+  var game = game_of(App(1))
+  _ = game.play(each("", "\r"))
+  _ = game.play("q")
+  expect game.session.has_quit()
 }

@@ -29,9 +29,11 @@ fn main() {
   :started(child) = exec.start(program, options) else panic("it didn't start")
   terminal = Exec.stream(child, :input) else panic("it has no terminal")
   var screen = tui.Pane.new(80, 24, 0)
-  wait_for(terminal, edit screen, "Drops: 120")
+  wait_for(terminal, edit screen, "The Soap Boat Regatta")
+  terminal.add("\r".bytes)
+  _ = tasks.sleep(4s)
   terminal.add("\x1b[D".bytes)
-  wait_for(terminal, edit screen, "Drops: 119")
+  wait_for(terminal, edit screen, "Drops 119")
   terminal.add("q".bytes)
 
   // Read to the end, since it can't end while the terminal's buffer is full.
