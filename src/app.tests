@@ -2,7 +2,7 @@ fn wait(edit app: App, seconds: Int) {
   for _ in 0..seconds * race.ticks_per_second { app.tick() }
 }
 
-pub fn racing() -> App {
+fn racing() -> App {
   var app = App(1)
   app.obey(:confirm)
   wait(edit app, 3)
@@ -10,7 +10,7 @@ pub fn racing() -> App {
 }
 
 // The player holds a key down until the boat is out of the race.
-pub fn stranded() -> App {
+fn stranded() -> App {
   var app = racing()
   while app.phase is :racing {
     app.obey(:drop(:right))

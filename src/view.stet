@@ -1,10 +1,13 @@
 // What the screen shows, and what each key does.
+import vectors { vec2 }
 import extra/term_ui as ui
-import extra/tui { Key, Style }
+import extra/tui { Frame, Key, Style }
 import ./app { App, Command }
 import ./picture
 import ./pilot { Level }
 import ./race
+import ./scoreboard
+import ./viewport { Viewport }
 
 table command_for(key: Key) -> Command? {
   :left or :char('a' | 'A')         => :drop(:left)
@@ -29,14 +32,37 @@ pub fn show(edit app: App) {
 
   if app.is_running() and ui.every("tick", 1s / race.ticks_per_second) { app.tick() }
 
-  ui.label("Drops {app.heat.own_boat().drops_left}")
-  ui.canvas((edit frame) => picture.draw(edit frame, app.heat))
+  scoreboard.top_line(app.heat)
+  ui.canvas((edit frame) => {
+    picture.draw(edit frame, app.heat)
+    put_signs(edit frame, app)
+  })
+
+  scoreboard.order_line(app.heat)
+  scoreboard.key_line()
 
   match app.phase {
     :title => title(app.level)
     :paused => box("Paused", () => ui.label("Space carry on    R start again    Q quit"))
-    :results => box("Results", () => next_race(app.level))
+    :results => box(scoreboard.verdict(app.heat), () => {
+      scoreboard.results(app.heat)
+      next_race(app.level)
+    })
     :countdown(_) | :racing => {}
+  }
+}
+
+// Writes the call on the island, and points out the player's boat before the start.
+fn put_signs(edit frame: Frame, app: App) {
+  view = Viewport(frame.columns, frame.rows)
+  style = Style { bold: true, reverse: true }
+  if scoreboard.call(app) is some(text) {
+    frame.put((frame.columns - text.size) / 2 - 1, (frame.rows - 1) / 2, " {text} ", style)
+  }
+
+  if app.phase is :countdown(_) {
+    (column, row) = view.character_at(app.heat.own_boat().hull.position - vec2(3.0, 0.0))
+    frame.put(column - 5, row, "You >", style)
   }
 }
 

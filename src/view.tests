@@ -1,4 +1,7 @@
 // A Session runs the view with no terminal.
+import random
+import ./heat
+import ./pilot { Pilot }
 
 const left = "\x1b[D"
 const right = "\x1b[C"
@@ -52,4 +55,49 @@ test "Q quits from anywhere" {
   _ = game.play(each("", "\r"))
   _ = game.play("q")
   expect game.session.has_quit()
+}
+
+test "the countdown points out the player's boat" {
+  var game = game_of(App(1))
+  expect game.play("\r").contains("Ready... 3") and game.screen().contains("You >")
+  expect game.play("", 60).contains("Go!") and not game.screen().contains("You >")
+}
+
+test "a player who holds a key down is warned, and ends up out of soap" {
+  set_time_limit(120s)
+  var game = game_of(App(1)), calls = Set<Text>()
+  game.app.obey(:confirm)
+  while game.app.phase is not :results {
+    game.app.obey(:drop(:right))
+    game.app.tick()
+    calls.add(scoreboard.call(game.app) else "")
+  }
+
+  expect calls.has("Wrong way! Turn round") and calls.has("No drops left. Glide!")
+  expect game.screen().contains("Out of soap") and game.screen().contains("4th  You   out of soap")
+}
+
+test "a player who steers well wins, and is shown the results" {
+  set_time_limit(120s)
+  var game = game_of(App(1)), stand_in = Pilot(:spoiler, :ruthless, random.new(1))
+  game.app.obey(:confirm)
+  while game.app.phase is not :results {
+    if stand_in.decide(game.app.heat.film(), game.app.heat.race.boats, heat.player) is some(side) {
+      game.app.obey(:drop(side))
+    }
+
+    game.app.tick()
+  }
+
+  screen = game.screen()
+  expect screen.contains("You win!") and screen.contains("Lap 3/3   1st")
+  expect screen.contains("still on lap")
+}
+
+test "every screen can be drawn at any size" {
+  var game = game_of(App(1), each((1, 1), (0, 0), (7, 4), (40, 12), (300, 5), (10, 90), (250, 70)))
+  for keys in ["", "\r"] { _ = game.play(keys, 1) }
+  for _ in 0..100 { game.app.tick() }
+  for keys in ["a", " "] { _ = game.play(keys, 1) }
+  expect game.app.phase is :paused
 }

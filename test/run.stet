@@ -31,7 +31,7 @@ fn main() {
   var screen = tui.Pane.new(80, 24, 0)
   wait_for(terminal, edit screen, "The Soap Boat Regatta")
   terminal.add("\r".bytes)
-  _ = tasks.sleep(4s)
+  wait_for(terminal, edit screen, "Go!")
   terminal.add("\x1b[D".bytes)
   wait_for(terminal, edit screen, "Drops 119")
   terminal.add("q".bytes)

@@ -1,0 +1,139 @@
+// The words and numbers around the basin.
+import extra/term_ui as ui
+import extra/tui { Run, Style }
+import ./app { App }
+import ./basin
+import ./film
+import ./heat { Heat, player }
+import ./picture
+import ./race { Boat, Entry }
+
+const names: [Str; race.boat_count] = ["You", "Ruby", "Moss", "Gold"]
+const places: [Str; race.boat_count] = ["1st", "2nd", "3rd", "4th"]
+
+const gauge_width = 20
+const muted = Style { dim: true }
+
+pub fn own_place(heat: Heat) -> Str {
+  places[heat.race.standings().find(player) else panic("the player has no place")]
+}
+
+// The player's lap, place, time and drops.
+pub fn top_line(heat: Heat) {
+  boat = heat.own_boat()
+  ticks = if boat.status is :finished(tick) { tick } else { heat.race.ticks }
+  filled = (boat.drops_left * gauge_width).ceil_div(race.drops_per_boat)
+  spare = spare_drops(boat)
+  style = Style { color: if spare < 0 { :red } else { :cyan } }
+  line([
+    Run {
+      text: " Lap {boat.lap()}/{race.laps}   {own_place(heat)}   ",
+      style: Style { bold: true },
+    },
+    Run { text: "{clock(ticks)}   Drops {boat.drops_left} " },
+    Run { text: "█".repeat(filled), style },
+    Run { text: "░".repeat(gauge_width - filled), style: muted },
+    Run { text: if spare < 0 { " {-spare} short" } else { " {spare} to spare" }, style },
+  ])
+}
+
+// How many more drops a boat has than if it had spent them evenly along the course.
+fn spare_drops(boat: Boat) -> Int {
+  remaining = race.finish_mark - boat.progress.clamp(0, race.finish_mark)
+  boat.drops_left - remaining * race.drops_per_boat / race.finish_mark
+}
+
+// Every boat in its order, with the drops that it has left.
+pub fn order_line(heat: Heat) {
+  var runs = List<Run>()
+  for place, entry in heat.race.standings() {
+    runs.push(Run { text: " {places[place]} ", style: muted })
+    runs.push(name_run(entry))
+    runs.push(Run { text: "{heat.race.boats[entry].drops_left}".pad_start(4) + "    " })
+  }
+
+  line(runs)
+}
+
+// The keys, and what the shades of the film mean.
+pub fn key_line() {
+  var runs: List<Run> = [
+    Run { text: " ← → or A D drop   Space pause   Q quit     clean ", style: muted },
+  ]
+  for shade in 0..=film.thickest {
+    runs.push(Run { text: " ", style: Style { background: picture.film_color(shade) } })
+  }
+
+  runs.push(Run { text: " soapy", style: muted })
+  line(runs)
+}
+
+pub fn results(heat: Heat) {
+  ui.column(
+    () => for place, entry in heat.race.standings() {
+      line([
+        Run { text: "{places[place]}  " },
+        name_run(entry),
+        Run { text: "  {outcome(heat.race.boats[entry])}" },
+      ])
+    }
+  )
+}
+
+pub fn verdict(heat: Heat) -> Text {
+  if heat.own_boat().status is :stranded { return "Out of soap" }
+  if heat.race.standings()[0] == player { "You win!" } else { "You came {own_place(heat)}" }
+}
+
+fn outcome(boat: Boat) -> Text {
+  match boat.status {
+    :finished(tick) => "{clock(tick)}  with {boat.drops_left.with_noun("drop", "drops")} left"
+    :stranded => "out of soap on lap {boat.lap()}"
+    :racing => "still on lap {boat.lap()}"
+  }
+}
+
+// What the player most needs to be told now, if anything.
+pub fn call(app: App) -> Text? {
+  if app.phase is :countdown(left) { return "Ready... {left.ceil_div(race.ticks_per_second)}" }
+  if app.phase is not :racing { return none }
+
+  boat = app.heat.own_boat()
+  if app.heat.race.ticks < race.ticks_per_second { return "Go!" }
+  if boat.drops_left == 0 { return "No drops left. Glide!" }
+  if boat.hull.forward().dot(basin.course_direction(boat.hull.position)) < -0.3 {
+    return "Wrong way! Turn round"
+  }
+
+  if app.heat.film().shade_at(boat.hull.position + boat.hull.forward() * 4.0) >= 10 {
+    return "Thick soap. Find cleaner water"
+  }
+
+  is_lap_new = boat.lap() > 1 and boat.progress % race.marks_per_lap < race.marks_per_lap / 8
+  if not is_lap_new { return none }
+  if boat.lap() == race.laps { "Last lap" } else { "Lap {boat.lap()}" }
+}
+
+fn name_run(entry: Entry) -> Run {
+  // The player's boat is white, which wouldn't show on a light background.
+  color: tui.Color = if entry == player { :usual } else { picture.boat_color(entry) }
+  Run { text: names[entry].pad_end(4), style: Style { color, bold: true } }
+}
+
+fn line(runs: [Run]) {
+  ui.canvas(height: :fixed(1), (edit frame) => frame.put_row(0, 0, runs))
+}
+
+fn clock(ticks: Size) -> Text {
+  hundredths = ticks * 100 / race.ticks_per_second
+  "{hundredths / 6000}:{(hundredths / 100 % 60).zero_pad(2)}.{(hundredths % 100).zero_pad(2)}"
+}
+
+expect clock(0) == "0:00.00" and clock(1501) == "1:15.05"
+
+test "drops are to spare if they'd last at an even rate" {
+  boat = Heat(1, :keen).own_boat()
+  expect spare_drops(boat) == 0
+  expect spare_drops(Boat { ..boat, progress: 15_000, drops_left: 70 }) == 10
+  expect spare_drops(Boat { ..boat, progress: 15_000, drops_left: 45 }) == -15
+}
