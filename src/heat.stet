@@ -9,6 +9,13 @@ pub const player: Entry = 0
 
 const rivals: [(Entry, Temper); 3] = [(1, :hugger), (2, :purist), (3, :spoiler)]
 
+pub table name_of(entry: Entry) -> Str {
+  0 => "You"
+  1 => "Ruby"
+  2 => "Moss"
+  3 => "Gold"
+}
+
 pub type Heat {
   pub readonly race: Race,
   pilots: List<(Entry, Pilot)>,

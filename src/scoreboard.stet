@@ -4,11 +4,11 @@ import extra/tui { Run, Style }
 import ./app { App }
 import ./basin
 import ./film
-import ./heat { Heat, player }
+import ./heat { Heat, name_of, player }
 import ./picture
 import ./race { Boat, Entry }
+import ./sketch
 
-const names: [Str; race.boat_count] = ["You", "Ruby", "Moss", "Gold"]
 const places: [Str; race.boat_count] = ["1st", "2nd", "3rd", "4th"]
 
 const gauge_width = 20
@@ -56,12 +56,18 @@ pub fn order_line(heat: Heat) {
 }
 
 // The keys, and what the shades of the film mean.
-pub fn key_line() {
+pub fn key_line(has_colors: Bool) {
   var runs: List<Run> = [
     Run { text: " ← → or A D drop   Space pause   Q quit     clean ", style: muted },
   ]
   for shade in 0..=film.thickest {
-    runs.push(Run { text: " ", style: Style { background: picture.film_color(shade) } })
+    runs.push(
+      if has_colors {
+        Run { text: " ", style: Style { background: picture.film_color(shade) } }
+      } else {
+        Run { text: sketch.film_mark(shade) }
+      }
+    )
   }
 
   runs.push(Run { text: " soapy", style: muted })
@@ -117,7 +123,7 @@ pub fn call(app: App) -> Text? {
 fn name_run(entry: Entry) -> Run {
   // The player's boat is white, which wouldn't show on a light background.
   color: tui.Color = if entry == player { :usual } else { picture.boat_color(entry) }
-  Run { text: names[entry].pad_end(4), style: Style { color, bold: true } }
+  Run { text: name_of(entry).pad_end(4), style: Style { color, bold: true } }
 }
 
 fn line(runs: [Run]) {

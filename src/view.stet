@@ -7,6 +7,7 @@ import ./picture
 import ./pilot { Level }
 import ./race
 import ./scoreboard
+import ./sketch
 import ./viewport { Viewport }
 
 table command_for(key: Key) -> Command? {
@@ -22,7 +23,7 @@ table command_for(key: Key) -> Command? {
 }
 
 // This runs again after every key or timer, so it changes the state only inside a handler.
-pub fn show(edit app: App) {
+pub fn show(edit app: App, has_colors: Bool) {
   ui.intercept_keys(event => {
     :key(key, :plain) = event else return false
     if key is :char('q' | 'Q') { ui.quit() }
@@ -34,12 +35,12 @@ pub fn show(edit app: App) {
 
   scoreboard.top_line(app.heat)
   ui.canvas((edit frame) => {
-    picture.draw(edit frame, app.heat)
+    if has_colors { picture.draw(edit frame, app.heat) } else { sketch.draw(edit frame, app.heat) }
     put_signs(edit frame, app)
   })
 
   scoreboard.order_line(app.heat)
-  scoreboard.key_line()
+  scoreboard.key_line(has_colors)
 
   match app.phase {
     :title => title(app.level)

@@ -6,14 +6,16 @@ import ./pilot { Pilot }
 const left = "\x1b[D"
 const right = "\x1b[C"
 
-type Game { app: App, session: ui.Session }
+type Game { app: App, session: ui.Session, has_colors: Bool = true }
 
 fn game_of(take app: App, size: (Int, Int) = (80, 24)) -> Game {
   Game { app, session: ui.Session.new(size) }
 }
 
 fn Game.screen(edit self) -> Text {
-  @session.render((edit provider) => with ui.View = edit provider { show(edit @app) }).text()
+  @session
+    .render((edit provider) => with ui.View = edit provider { show(edit @app, @has_colors) })
+    .text()
 }
 
 // Types the keys, lets some ticks pass, and returns the text on the screen.
@@ -96,8 +98,20 @@ test "a player who steers well wins, and is shown the results" {
 
 test "every screen can be drawn at any size" {
   var game = game_of(App(1), each((1, 1), (0, 0), (7, 4), (40, 12), (300, 5), (10, 90), (250, 70)))
+  game.has_colors = each(true, false)
   for keys in ["", "\r"] { _ = game.play(keys, 1) }
   for _ in 0..100 { game.app.tick() }
   for keys in ["a", " "] { _ = game.play(keys, 1) }
   expect game.app.phase is :paused
+}
+
+test "without colors, the boats and the film can still be seen" {
+  var game = game_of(App(1))
+  game.has_colors = false
+  start = game.play("\r")
+  for boat in ["Y →", "R →", "M →", "G →"] { expect start.contains(boat) }
+
+  for _ in 0..300 { game.app.tick() }
+  basin_rows = game.screen().lines()[1..22].join("\n")
+  expect basin_rows.count("░") > 20 and not basin_rows.contains("▀")
 }
