@@ -84,3 +84,19 @@ test "boats that overlap are parted, even from the same spot" {
   expect (a.position - b.position).length().is_near(2.0 * half_beam, 1e-9)
   expect a.velocity == vec2(0.0, 0.0) and b.velocity == vec2(0.0, 0.0)
 }
+
+test "with no pull, a boat never gains speed, even off a wall" (heading: i8, course: i8, spin: i8) {
+  velocity = vec2(F64(course).cos(), F64(course).sin()) * 0.6
+  var boat = Hull {
+    position: vec2(62.0, 32.0),
+    heading: F64(heading),
+    velocity,
+    spin: F64(spin) / 400.0,
+  }
+
+  for _ in 0..100 {
+    before = boat.velocity.length()
+    boat.sail(Pull { ahead: 0, rightward: 0, turn: 0 })
+    expect boat.velocity.length() < before
+  }
+}

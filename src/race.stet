@@ -128,9 +128,23 @@ pub fn Race.is_over(self) -> Bool { @boats.all(boat => boat.status is not :racin
 
 // The boats from first to last: the finishers by their time, and then the rest by how far they got.
 pub fn Race.standings(self) -> List<Entry> {
+  claim result.size == boat_count and every entry in 0..boat_count { result.has(entry) }
+  claim every later in 0..boat_count {
+    every earlier in 0..later { not beats(@boats[result[later]], @boats[result[earlier]]) }
+  }
+
   var entries = List<Entry>()
   for entry in 0..boat_count { entries.push(entry) }
   entries.sorted_by(entry => rank(@boats[entry]))
+}
+
+spec fn beats(a: Boat, b: Boat) -> Bool {
+  match (a.status, b.status) {
+    (:finished(a_tick), :finished(b_tick)) => a_tick < b_tick
+    (:finished(_), _) => true
+    (_, :finished(_)) => false
+    else => a.progress > b.progress
+  }
 }
 
 // Of two boats that finish in the same tick, the one that's farther past the line is ahead.

@@ -32,6 +32,7 @@ pub fn Water.add_drop(edit self, point: Point) {
 
 pub fn Water.tick(edit self) {
   claim @drops == old @drops
+  claim @drained >= old @drained
 
   spread(edit @soap)
   if @since_drip < drip_ticks { drift(edit @soap) }
