@@ -43,9 +43,18 @@ pub type Race {
 }
   // Every drop on the water was paid for by a boat.
   claim @surface.drops + @boats.sum(boat => boat.drops_left) == boat_count * drops_per_boat
-  claim every boat in @boats {
-    if boat.status is :finished(_) { boat.progress >= finish_mark }
+  claim every boat in @boats { has_earned_status(boat) }
+
+// The claims spell out the laps and the times, so that a slip in a constant can't change them too.
+spec fn has_earned_status(boat: Boat) -> Bool {
+  has_three_laps = boat.progress >= 3 * marks_per_lap
+  has_glided_out = boat.drops_left == 0 and boat.since_drop >= 6 * ticks_per_second
+  match boat.status {
+    :racing => not has_three_laps and not has_glided_out
+    :finished(_) => has_three_laps
+    :stranded => has_glided_out and not has_three_laps
   }
+}
 
 // `lanes` gives each boat's place on the line, counting from the island.
 pub fn Race.new(lanes: [Entry; boat_count]) -> Race {
@@ -85,6 +94,8 @@ pub fn Race.release(edit self, entry: Entry, side: Side) {
 
 pub fn Race.tick(edit self) {
   claim every entry in 0..boat_count { @boats[entry].drops_left == (old @boats)[entry].drops_left }
+  claim @ticks == old @ticks + 1
+  claim every entry in 0..boat_count { is_judged((old @boats)[entry], @boats[entry], @ticks) }
 
   @ticks += 1
   @surface.tick()
@@ -96,6 +107,19 @@ pub fn Race.tick(edit self) {
   }
 
   for edit boat in @boats { boat.judge(@ticks) }
+}
+
+// A racing boat's progress follows its hull, and it's timed in the tick that it finishes. A result
+// never changes.
+spec fn is_judged(before: Boat, after: Boat, now: Int) -> Bool {
+  if before.status is not :racing {
+    return after.status == before.status and after.progress == before.progress
+  }
+
+  after.since_drop == before.since_drop + 1
+    and after.progress.floor_mod(marks_per_lap) == mark_at(after.hull.position)
+    and (after.progress - before.progress).abs() <= marks_per_lap / 2
+    and if after.status is :finished(tick) { tick == now }
 }
 
 // Brings a boat's progress and status up to date after it has moved.
@@ -140,7 +164,8 @@ pub fn Race.standings(self) -> List<Entry> {
 
 spec fn beats(a: Boat, b: Boat) -> Bool {
   match (a.status, b.status) {
-    (:finished(a_tick), :finished(b_tick)) => a_tick < b_tick
+    (:finished(a_tick), :finished(b_tick)) =>
+      a_tick < b_tick or (a_tick == b_tick and a.progress > b.progress)
     (:finished(_), _) => true
     (_, :finished(_)) => false
     else => a.progress > b.progress

@@ -1,3 +1,5 @@
+import vectors { vec2 }
+
 fn new_race() -> Race { Race.new([0, 1, 2, 3]) }
 
 // Carries a boat round the middle of the course by hand, a few cells in each tick.
@@ -54,6 +56,47 @@ test "finishers place by their time, and the rest by their distance" {
   tow(edit race, 2, 3.1 * basin.lap_length)
   tow(edit race, 1, 3.3 * basin.lap_length)
   expect race.standings() == [2, 1, 3, 0]
+}
+
+test "of two boats that finish in the same tick, the one that's farther past the line wins" {
+  (winner, loser) = each((1, 2), (2, 1))
+  var race = new_race()
+  for (entry, radius, speed) in [(winner, 9.0, 0.4), (loser, 15.0, 0.2)] {
+    position = basin.point_at(line_distance - 0.1, radius)
+    race.boats[entry].hull = Hull { position, velocity: vec2(speed, 0.0) }
+    race.boats[entry].progress = progress_at(finish_mark, mark_at(position))
+  }
+
+  race.tick()
+  expect race.boats[winner].status == :finished(1) and race.boats[loser].status == :finished(1)
+  expect race.standings()[..2] == [winner, loser]
+}
+
+// A race in which boat 0 has just released its last drop. The others fell on the far straight.
+fn after_last_drop() -> Race {
+  var race = new_race()
+  for _ in 1..drops_per_boat { race.surface.add_drop(basin.point_at(100.0, 12.0)) }
+  race.boats[0].drops_left = 1
+  race.release(0, :left)
+  race
+}
+
+test "a boat is out six seconds after its last drop, and no sooner" {
+  var race = after_last_drop()
+  for _ in 0..119 { race.tick() }
+  expect race.boats[0].status is :racing
+  race.tick()
+  expect race.boats[0].status is :stranded
+}
+
+test "a boat with no drops can still glide over the line, up to its last tick" {
+  (ticks_waited, status) = each((119, Status.finished(120)), (120, Status.stranded))
+  var race = after_last_drop()
+  for _ in 0..ticks_waited { race.tick() }
+  race.boats[0].hull.position = basin.point_at(line_distance + 0.5, 17.0)
+  race.boats[0].progress = finish_mark - 1
+  race.tick()
+  expect race.boats[0].status == status
 }
 
 test "boats that squander their drops are stranded, which ends the race" {
