@@ -95,6 +95,10 @@ pub fn Race.release(edit self, entry: Entry, side: Side) {
 pub fn Race.tick(edit self) {
   claim every entry in 0..boat_count { @boats[entry].drops_left == (old @boats)[entry].drops_left }
   claim @ticks == old @ticks + 1
+  claim every entry in 0..boat_count {
+    identical(@boats[entry].hull, pulled_and_shoved(old @boats, @surface)[entry])
+  }
+
   claim every entry in 0..boat_count { is_judged((old @boats)[entry], @boats[entry], @ticks) }
 
   @ticks += 1
@@ -107,6 +111,25 @@ pub fn Race.tick(edit self) {
   }
 
   for edit boat in @boats { boat.judge(@ticks) }
+}
+
+// All that may move the hulls in a tick, whatever a boat's place or status: the water pulls each,
+// and then each pair shoves. This is only for the claim, so keep it apart from `Race.tick`.
+fn pulled_and_shoved(boats: [Boat; boat_count], surface: Water) -> [Hull; boat_count] {
+  var a = pulled(boats[0].hull, surface), b = pulled(boats[1].hull, surface)
+  var c = pulled(boats[2].hull, surface), d = pulled(boats[3].hull, surface)
+  hull.jostle(edit a, edit b)
+  hull.jostle(edit a, edit c)
+  hull.jostle(edit b, edit c)
+  hull.jostle(edit a, edit d)
+  hull.jostle(edit b, edit d)
+  hull.jostle(edit c, edit d)
+  [a, b, c, d]
+}
+
+fn pulled(take boat: Hull, surface: Water) -> Hull {
+  boat.sail(boat.pull(surface))
+  boat
 }
 
 // A racing boat's progress follows its hull, and it's timed in the tick that it finishes. A result

@@ -19,6 +19,62 @@ test "without a drop, nobody moves" {
   expect race.boats.all(boat => boat.progress < 0)
 }
 
+test "a boat at rest on clean water stays there, on any lap and in any place" {
+  var race = new_race()
+  distance = each(3.0, 30.0, 60.0, 100.0, 140.0)
+  lap = each(0..laps)
+  for entry, edit boat in race.boats {
+    boat.hull.position = basin.point_at(distance + 4.0 * F64(entry), 12.0)
+    boat.progress = lap * marks_per_lap + mark_at(boat.hull.position)
+  }
+
+  before = race.boats.map(boat => boat.hull)
+  for _ in 0..20 { race.tick() }
+  expect race.boats.map(boat => boat.hull) == before
+}
+
+// How a boat enters a pile-up: where it is, within a few cells, and how it's moving.
+data Approach { along: u8, across: u8, heading: i8, speed: u8 }
+
+test "no boat gains speed or leaves the water in a pile-up" (distance: u8, boats: [Approach; 4]) {
+  var race = new_race()
+  wall_side = each(basin.inner_radius, basin.outer_radius - 4.0)
+  for entry, approach in boats {
+    radius = wall_side + F64(approach.across % 9) / 2.0
+    position = basin.point_at(F64(distance) + F64(approach.along % 9) / 2.0, radius)
+    edit boat = race.boats[entry].hull
+    boat = Hull { position: basin.afloat(position, hull.half_beam), heading: F64(approach.heading) }
+    boat.velocity = boat.forward() * (F64(approach.speed) / 200.0)
+  }
+
+  for _ in 0..20 {
+    before = race.boats
+    race.tick()
+    for entry, boat in race.boats {
+      expect boat.hull.velocity.length() <= before[entry].hull.velocity.length()
+      expect basin.is_water(boat.hull.position)
+    }
+  }
+}
+
+test "any boat shoves any other aside, even one that's finished or out" {
+  (mover, idler) = (each(0..boat_count), each(0..boat_count))
+  if mover == idler { return }
+  var race = new_race()
+  race.boats[mover].hull = Hull { position: vec2(42.0, 32.0), velocity: vec2(0.3, 0.0) }
+  edit in_the_way = race.boats[idler]
+  in_the_way.hull = Hull { position: vec2(46.0, 32.5) }
+  in_the_way.status = each(Status.racing, :finished(0), :stranded)
+  for _ in 0..60 {
+    race.tick()
+    gap = race.boats[idler].hull.position - race.boats[mover].hull.position
+    expect gap.length() > 2.0 * hull.half_beam - 1e-9
+  }
+
+  expect race.boats[idler].hull.position.y > 33.5 and race.boats[mover].hull.position.y < 31.0
+  expect race.boats[idler].hull.velocity == vec2(0.0, 0.0)
+}
+
 test "a drop costs one, and the dropper has to fill before the next" {
   var race = new_race()
   race.release(0, :left)
