@@ -22,7 +22,7 @@ pub fn Film.blended_shade_at(self, point: Point) -> Shade {
 
 fn shade_of(soap: Size) -> Shade {
   clean = water.tension(0)
-  ((clean - water.tension(soap)) * thickest + clean / 2) / clean
+  ((clean - water.tension(soap * basin.whole_share)) * thickest + clean / 2) / clean
 }
 
 test "more soap never looks cleaner" {

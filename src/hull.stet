@@ -13,9 +13,9 @@ const corner_along = 2.0
 const corner_across = 1.0
 
 // What one unit of pull adds to the speed ahead, the speed sideways and the spin.
-const thrust = 9.0e-6
-const slip = 0.5e-6
-const twist = 8.5e-6
+const thrust = 9.0e-6 / F64(basin.whole_share)
+const slip = 0.5e-6 / F64(basin.whole_share)
+const twist = 8.5e-6 / F64(basin.whole_share)
 
 // What's left of each after a tick. The keel stops a slide far sooner than a glide.
 const glide = 0.98
@@ -60,10 +60,10 @@ fn Hull.corner(self, along: F64, side: Side) -> Point {
 pub fn Hull.pull(self, surface: Water) -> Pull {
   claim if surface.is_even() { result == Pull { ahead: 0, rightward: 0, turn: 0 } }
 
-  bow_left = water.tension(surface.soap_at(@bow(:left)))
-  bow_right = water.tension(surface.soap_at(@bow(:right)))
-  stern_left = water.tension(surface.soap_at(@stern(:left)))
-  stern_right = water.tension(surface.soap_at(@stern(:right)))
+  bow_left = water.tension(surface.thickness_at(@bow(:left)))
+  bow_right = water.tension(surface.thickness_at(@bow(:right)))
+  stern_left = water.tension(surface.thickness_at(@stern(:left)))
+  stern_right = water.tension(surface.thickness_at(@stern(:right)))
   Pull {
     ahead: (bow_left + bow_right) - (stern_left + stern_right),
     rightward: (bow_right + stern_right) - (bow_left + stern_left),

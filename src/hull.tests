@@ -100,3 +100,44 @@ test "with no pull, a boat never gains speed, even off a wall" (heading: i8, cou
     expect boat.velocity.length() < before
   }
 }
+
+// How much one drop adds to the pull ahead, as it lands.
+fn push_of_drop(boat: Hull, side: Side, surface: Water) -> Int {
+  var after = copy surface
+  after.add_drop(boat.stern(side))
+  boat.pull(after).ahead - boat.pull(surface).ahead
+}
+
+test "a drop pushes no harder on the faintest trace of soap than on clean water" {
+  set_time_limit(120s)
+  var faint = Water.new()
+  faint.add_drop(vec2(30.0, 32.0))
+  for _ in 0..100 { faint.tick() }
+  for x in 0..40 {
+    for y in 0..40 {
+      boat = Hull { position: vec2(28.0 + F64(x) / 5.0, 28.0 + F64(y) / 5.0), heading: 0.7 }
+      expect push_of_drop(boat, :left, faint) <= push_of_drop(boat, :left, Water.new())
+    }
+  }
+}
+
+test "a drop never lands on the water under the bow, even in a corner of the wall" {
+  set_time_limit(120s)
+  for radius in [6.3, 6.8, 12.0, 17.2, 17.7] {
+    for distance in 0..155 {
+      for turn in 0..32 {
+        boat = Hull { position: basin.point_at(F64(distance) + 0.3, radius), heading: F64(turn) }
+        for side in Side.all {
+          landing = basin.shares_of(boat.stern(side))
+          for (cell, _) in basin.shares_of(boat.bow(:left)) {
+            expect landing.all(it => it.0 != cell)
+          }
+
+          for (cell, _) in basin.shares_of(boat.bow(:right)) {
+            expect landing.all(it => it.0 != cell)
+          }
+        }
+      }
+    }
+  }
+}

@@ -100,22 +100,26 @@ pub spec fn Water.is_even(self) -> Bool {
   every soap in @soap { soap == @soap[0] }
 }
 
-// The thickness of the film at a point, blended from the cells around it.
-pub fn Water.soap_at(self, point: Point) -> Size {
-  claim if @is_even() { result == @soap[0] }
+// The thickness of the film at a point, blended from the cells around it. It's `whole_share` for
+// each unit of soap, since rounding it would let a drop push hardest on a faint trace of soap.
+pub fn Water.thickness_at(self, point: Point) -> Size {
+  claim if @is_even() { result == @soap[0] * whole_share }
 
-  shares_of(point).sum(((cell, share)) => @soap[cell] * share) / whole_share
+  shares_of(point).sum(((cell, share)) => @soap[cell] * share)
 }
 
-// How hard water with this much soap pulls on a hull. The first soap takes away the most.
-pub fn tension(soap: Size) -> Size {
-  max(max(6000 - 7 * soap, 4600 - 3 * soap), max(saturated - soap, 0))
+// How hard a film of this thickness pulls on a hull. The first soap takes away the most.
+pub fn tension(thickness: Size) -> Size {
+  max(
+    max(6000 * whole_share - 7 * thickness, 4600 * whole_share - 3 * thickness),
+    max(saturated * whole_share - thickness, 0),
+  )
 }
 
 // A drop's push is the tension that it takes away.
 pub proof fn soap_robs_later_drops(cleaner: Size, soapier: Size, added: Size) {
   require cleaner <= soapier, soapier + added <= Size.largest()
   claim tension(soapier) - tension(soapier + added) <= tension(cleaner) - tension(cleaner + added)
-  claim if soapier >= saturated { tension(soapier + added) == tension(soapier) }
+  claim if soapier >= saturated * whole_share { tension(soapier + added) == tension(soapier) }
   claim if added > 0 { tension(added) < tension(0) }
 }

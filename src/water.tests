@@ -1,5 +1,8 @@
 import vectors { vec2 }
 
+// The thickness of the film at a point, in units of soap.
+fn Water.soap_at(self, point: Point) -> Size { @thickness_at(point) / whole_share }
+
 fn after_spreading(point: Point, ticks: Int) -> Water {
   var water = Water.new()
   water.add_drop(point)
