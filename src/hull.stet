@@ -59,6 +59,8 @@ fn Hull.corner(self, along: F64, side: Side) -> Point {
 // the bow to the left.
 pub fn Hull.pull(self, surface: Water) -> Pull {
   claim if surface.is_even() { result == Pull { ahead: 0, rightward: 0, turn: 0 } }
+  claim if @is_on_even_patch(surface) { result == Pull { ahead: 0, rightward: 0, turn: 0 } }
+  claim result.ahead == @pull_ahead(surface)
 
   bow_left = water.tension(surface.thickness_at(@bow(:left)))
   bow_right = water.tension(surface.thickness_at(@bow(:right)))
@@ -69,6 +71,47 @@ pub fn Hull.pull(self, surface: Water) -> Pull {
     rightward: (bow_right + stern_right) - (bow_left + stern_left),
     turn: (bow_right - bow_left) - (stern_right - stern_left),
   }
+}
+
+// Whether the film is the same at each corner of the hull, whatever it's like elsewhere.
+spec fn Hull.is_on_even_patch(self, surface: Water) -> Bool {
+  surface.tension_at(@bow(:left))
+    == surface.tension_at(@bow(:right))
+    == surface.tension_at(@stern(:left))
+    == surface.tension_at(@stern(:right))
+}
+
+spec fn Hull.pull_ahead(self, surface: Water) -> Int {
+  surface.tension_at(@bow(:left))
+    + surface.tension_at(@bow(:right))
+    - surface.tension_at(@stern(:left))
+    - surface.tension_at(@stern(:right))
+}
+
+// The same drop adds no more to the pull ahead on soapier water. `cleaner` and `soapier` are each
+// the water before the drop and after it.
+pub proof fn drop_pushes_less_on_soap(
+  boat: Hull,
+  side: Side,
+  cleaner: (Water, Water),
+  soapier: (Water, Water),
+) {
+  require cleaner.0.is_as_clean_as(soapier.0)
+  require cleaner.1.is_after_drop(cleaner.0, boat.stern(side))
+  require soapier.1.is_after_drop(soapier.0, boat.stern(side))
+
+  // None of the drop lands under the bow. A test tries that all over the basin.
+  require every bow_side: Side {
+    water.splash(boat.stern(side), basin.shares_of(boat.bow(bow_side))) == 0
+  }
+
+  claim boat.pull_ahead(soapier.1) - boat.pull_ahead(soapier.0)
+    <= boat.pull_ahead(cleaner.1) - boat.pull_ahead(cleaner.0)
+
+  water.drop_takes_less_from_soap(boat.stern(side), boat.bow(:left), cleaner, soapier)
+  water.drop_takes_less_from_soap(boat.stern(side), boat.bow(:right), cleaner, soapier)
+  water.drop_takes_less_from_soap(boat.stern(side), boat.stern(:left), cleaner, soapier)
+  water.drop_takes_less_from_soap(boat.stern(side), boat.stern(:right), cleaner, soapier)
 }
 
 // Moves the hull for one tick.

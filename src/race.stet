@@ -95,41 +95,74 @@ pub fn Race.release(edit self, entry: Entry, side: Side) {
 pub fn Race.tick(edit self) {
   claim every entry in 0..boat_count { @boats[entry].drops_left == (old @boats)[entry].drops_left }
   claim @ticks == old @ticks + 1
-  claim every entry in 0..boat_count {
-    identical(@boats[entry].hull, pulled_and_shoved(old @boats, @surface)[entry])
+
+  // Whatever a boat's place or status, all that moves it is the water's pull, and then shoves.
+  claim if pulled(hulls_of(old @boats), @surface) returns hulls {
+    identical(hulls_of(@boats), shoved(hulls))
   }
 
   claim every entry in 0..boat_count { is_judged((old @boats)[entry], @boats[entry], @ticks) }
 
   @ticks += 1
   @surface.tick()
-  for edit boat in @boats { boat.hull.sail(boat.hull.pull(@surface)) }
-  for second in 1..boat_count {
-    for first in 0..second {
-      @boats.edit_two(first, second, (a, b) => hull.jostle(edit a.hull, edit b.hull))
-    }
+  sail_each(edit @boats, @surface)
+  jostle_each_pair(edit @boats)
+  spec moved = hulls_of(@boats)
+  for edit boat in @boats { boat.judge(@ticks) }
+  prove identical(hulls_of(@boats), moved)
+}
+
+fn sail_each(edit boats: [Boat; boat_count], surface: Water) {
+  claim every entry in 0..boat_count {
+    identical(boats[entry], Boat {
+      ..(old boats)[entry],
+      hull: sailed((old boats)[entry].hull, surface),
+    })
   }
 
-  for edit boat in @boats { boat.judge(@ticks) }
+  for edit boat in boats { boat.hull.sail(boat.hull.pull(surface)) }
 }
 
-// All that may move the hulls in a tick, whatever a boat's place or status: the water pulls each,
-// and then each pair shoves. This is only for the claim, so keep it apart from `Race.tick`.
-fn pulled_and_shoved(boats: [Boat; boat_count], surface: Water) -> [Hull; boat_count] {
-  var a = pulled(boats[0].hull, surface), b = pulled(boats[1].hull, surface)
-  var c = pulled(boats[2].hull, surface), d = pulled(boats[3].hull, surface)
-  hull.jostle(edit a, edit b)
-  hull.jostle(edit a, edit c)
-  hull.jostle(edit b, edit c)
-  hull.jostle(edit a, edit d)
-  hull.jostle(edit b, edit d)
-  hull.jostle(edit c, edit d)
-  [a, b, c, d]
+fn jostle_each_pair(edit boats: [Boat; boat_count]) {
+  claim identical(hulls_of(boats), shoved(hulls_of(old boats)))
+  claim every entry in 0..boat_count {
+    identical(boats[entry], Boat { ..(old boats)[entry], hull: boats[entry].hull })
+  }
+
+  for second in 1..boat_count {
+    for first in 0..second {
+      boats.edit_two(first, second, (a, b) => hull.jostle(edit a.hull, edit b.hull))
+    }
+  }
 }
 
-fn pulled(take boat: Hull, surface: Water) -> Hull {
+// The next four functions are only for the claims. Keep them apart from the code that they judge.
+fn hulls_of(boats: [Boat; boat_count]) -> [Hull; boat_count] {
+  [boats[0].hull, boats[1].hull, boats[2].hull, boats[3].hull]
+}
+
+fn pulled(hulls: [Hull; boat_count], surface: Water) -> [Hull; boat_count] {
+  [
+    sailed(hulls[0], surface),
+    sailed(hulls[1], surface),
+    sailed(hulls[2], surface),
+    sailed(hulls[3], surface),
+  ]
+}
+
+fn sailed(take boat: Hull, surface: Water) -> Hull {
   boat.sail(boat.pull(surface))
   boat
+}
+
+fn shoved(take hulls: [Hull; boat_count]) -> [Hull; boat_count] {
+  hull.jostle(edit hulls[0], edit hulls[1])
+  hull.jostle(edit hulls[0], edit hulls[2])
+  hull.jostle(edit hulls[1], edit hulls[2])
+  hull.jostle(edit hulls[0], edit hulls[3])
+  hull.jostle(edit hulls[1], edit hulls[3])
+  hull.jostle(edit hulls[2], edit hulls[3])
+  hulls
 }
 
 // A racing boat's progress follows its hull, and it's timed in the tick that it finishes. A result

@@ -25,9 +25,25 @@ pub fn Water.new() -> Water { Water { soap: List.filled(basin.cell_count, 0) } }
 
 pub fn Water.add_drop(edit self, point: Point) {
   claim @drops == old @drops + 1
+  claim @is_after_drop(old self, point)
 
   for (cell, share) in shares_of(point) { @soap[cell] += share * (soap_per_drop / whole_share) }
   @drops += 1
+}
+
+// Whether this is the water `before`, with one more drop in the cells around `point`.
+pub spec fn Water.is_after_drop(self, before: Water, point: Point) -> Bool {
+  every cell in 0..basin.cell_count { @soap[cell] == before.soap[cell] + dose(point, cell) }
+}
+
+// How much of a drop at `point` lands in a cell.
+pub spec fn dose(point: Point, cell: Int) -> Int {
+  opaque
+
+  claim result >= 0
+
+  shares_of(point)
+    .sum(((near, share)) => if near == cell { share * (soap_per_drop / whole_share) } else { 0 })
 }
 
 pub fn Water.tick(edit self) {
@@ -104,6 +120,7 @@ pub spec fn Water.is_even(self) -> Bool {
 // each unit of soap, since rounding it would let a drop push hardest on a faint trace of soap.
 pub fn Water.thickness_at(self, point: Point) -> Size {
   claim if @is_even() { result == @soap[0] * whole_share }
+  claim result == @blend(shares_of(point))
 
   shares_of(point).sum(((cell, share)) => @soap[cell] * share)
 }
@@ -122,4 +139,66 @@ pub proof fn soap_robs_later_drops(cleaner: Size, soapier: Size, added: Size) {
   claim tension(soapier) - tension(soapier + added) <= tension(cleaner) - tension(cleaner + added)
   claim if soapier >= saturated * whole_share { tension(soapier + added) == tension(soapier) }
   claim if added > 0 { tension(added) < tension(0) }
+}
+
+pub spec fn Water.is_as_clean_as(self, other: Water) -> Bool {
+  every cell in 0..basin.cell_count { @soap[cell] <= other.soap[cell] }
+}
+
+// A film's thickness among four cells.
+pub spec fn Water.blend(self, shares: [(Cell, Size); 4]) -> Int {
+  claim result >= 0
+
+  shares.sum(((cell, share)) => @soap[cell] * share)
+}
+
+// How much thicker a drop at `point` makes the film among four cells.
+pub spec fn splash(point: Point, shares: [(Cell, Size); 4]) -> Int {
+  claim result >= 0
+
+  shares.sum(((cell, share)) => dose(point, cell) * share)
+}
+
+proof fn drop_adds_its_splash(
+  before: Water,
+  after: Water,
+  point: Point,
+  shares: [(Cell, Size); 4],
+) {
+  require after.is_after_drop(before, point)
+  claim after.blend(shares) == before.blend(shares) + splash(point, shares)
+}
+
+proof fn soapier_is_thicker(cleaner: Water, soapier: Water, shares: [(Cell, Size); 4]) {
+  require cleaner.is_as_clean_as(soapier)
+  claim cleaner.blend(shares) <= soapier.blend(shares)
+}
+
+// The tension at a point. Soap beyond saturation makes no difference to it.
+pub spec fn Water.tension_at(self, point: Point) -> Int {
+  opaque
+
+  tension(min(@blend(shares_of(point)), saturated * whole_share))
+}
+
+// The same drop takes no more tension from any point of soapier water, and none where it doesn't
+// land. `cleaner` and `soapier` are each the water before the drop and after it.
+pub proof fn drop_takes_less_from_soap(
+  drop: Point,
+  point: Point,
+  cleaner: (Water, Water),
+  soapier: (Water, Water),
+) {
+  require cleaner.0.is_as_clean_as(soapier.0)
+  require cleaner.1.is_after_drop(cleaner.0, drop), soapier.1.is_after_drop(soapier.0, drop)
+  claim 0
+    <= soapier.0.tension_at(point) - soapier.1.tension_at(point)
+    <= cleaner.0.tension_at(point) - cleaner.1.tension_at(point)
+  claim if splash(drop, shares_of(point)) == 0 {
+    cleaner.1.tension_at(point) == cleaner.0.tension_at(point)
+  }
+
+  soapier_is_thicker(cleaner.0, soapier.0, shares_of(point))
+  drop_adds_its_splash(cleaner.0, cleaner.1, drop, shares_of(point))
+  drop_adds_its_splash(soapier.0, soapier.1, drop, shares_of(point))
 }
