@@ -2,6 +2,7 @@
 
 ## Open questions
 The brief leaves these open. Each has the answer that the game gives today.
+- **Does "never pushes harder" (rule 3) cover a drop's whole life?** It holds as the drop lands. Added up over the next three quarters of a second, a drop usually does much less on soapy water, but not always. Soap that reaches the bow brakes a boat, and brakes it less if the bow is in soap already. Soap nearby also changes how the drop spreads. Of 7,200 drops tried in twelve races, about one in twenty did more than on clean water, nearly all by under 1% and the worst by 19%. Ruling that out would take different physics.
 - **Which way does a drop turn the boat?** Toward its own side. A drop on the left lets the cleaner water pull the stern to the right, so the bow swings left.
 - **Does the flow from the tap to the drain carry boats?** No, only soap. Otherwise a boat could get round on an even film.
 - **What if a boat runs out of drops?** There are no refills. It may still glide over the line, but six seconds after its last drop it's out of the race.

@@ -1,3 +1,5 @@
+import ./heat { Heat }
+
 // Water that has had this many drops in each cell.
 fn film_of(drops_per_cell: Int) -> Water {
   var surface = Water.new()
@@ -9,7 +11,7 @@ fn film_of(drops_per_cell: Int) -> Water {
 }
 
 // Water on which other boats have left drops all over the lower straight, some time ago. It's
-// fouled from wall to wall, since the edge of a trail would give a push of its own.
+// lumpy, so it moves a boat even with no drop.
 fn fouled_straight() -> Water {
   var surface = Water.new()
   for x in 14..44 by 3 {
@@ -17,6 +19,22 @@ fn fouled_straight() -> Water {
   }
 
   for _ in 0..200 { surface.tick() }
+  surface
+}
+
+// Water with a quarter of a drop in each cell of the middle of the lower straight.
+fn evenly_fouled_straight() -> Water {
+  var surface = Water.new()
+  for x in 14..44 by 2 {
+    for y in 26..39 by 2 { surface.add_drop(vec2(F64(x), F64(y))) }
+  }
+
+  surface
+}
+
+fn clean_after(ticks: Int) -> Water {
+  var surface = Water.new()
+  for _ in 0..ticks { surface.tick() }
   surface
 }
 
@@ -38,10 +56,26 @@ fn after_drop(boat: Hull, side: Side, take surface: Water) -> Hull {
   sailed(boat, surface, 15)
 }
 
-// How much faster a boat goes for one drop than it would have without.
+// How much faster a boat goes for one drop than it would have without. This measures the drop only
+// on an even film, since on any other the two boats meet different lumps.
 fn speed_gained(surface: Water) -> F64 {
   with_drop = after_drop(cruising(0.1), :left, surface)
   with_drop.velocity.length() - sailed(cruising(0.1), surface, 15).velocity.length()
+}
+
+// All that one drop adds to the pull ahead as it spreads. The hull is carried along the same path
+// with the drop and without, so the film's own pull cancels out.
+fn lasting_push(take boat: Hull, side: Side, take surface: Water) -> Int {
+  var with_drop = copy surface, total = 0
+  with_drop.add_drop(boat.stern(side))
+  for _ in 0..15 {
+    surface.tick()
+    with_drop.tick()
+    total += boat.pull(with_drop).ahead - boat.pull(surface).ahead
+    boat.move_by(boat.velocity)
+  }
+
+  total
 }
 
 test "a drop drives the boat ahead, and turns it to the drop's side" {
@@ -60,8 +94,40 @@ test "a boat at rest on an even film stays where it is" (column: u8, row: u8, he
 }
 
 test "a drop does less where other boats have been, and nothing on a thick film" {
-  expect speed_gained(fouled_straight()) < speed_gained(Water.new()) * 0.6
-  expect after_drop(cruising(0.0), :left, film_of(1)).velocity == vec2(0.0, 0.0)
+  (boat, side) = (cruising(each(0.0, 0.1, 0.3)), each(Side.all))
+  on_clean = lasting_push(boat, side, clean_after(200))
+  expect on_clean / 10 < lasting_push(boat, side, fouled_straight()) < on_clean * 6 / 10
+  expect after_drop(cruising(0.0), side, film_of(1)).velocity == vec2(0.0, 0.0)
+}
+
+test "a drop gains a boat less speed on an even film, which itself adds none" {
+  fouled = evenly_fouled_straight()
+  coasted = sailed(cruising(0.1), Water.new(), 15)
+  expect sailed(cruising(0.1), fouled, 15).velocity.x.is_near(coasted.velocity.x, 0.001)
+  expect 0.02 < speed_gained(fouled) < speed_gained(Water.new()) * 0.6
+}
+
+// Only the total of the lasting pushes is compared, since one of them can be greater. NOTES.md says
+// when.
+test "all through a race, a drop lands no harder than on clean water, and does less overall" {
+  set_time_limit(120s)
+  var heat = Heat(each(0, 1), :ruthless), clean = Water.new(), on_soap = 0, on_clean = 0
+  for _ in 0..40 {
+    for _ in 0..31 {
+      heat.tick()
+      clean.tick()  // This keeps the two taps in step.
+    }
+
+    surface = heat.race.surface
+    for entry, boat in heat.race.boats {
+      side = Side.all[entry % 2]
+      expect push_of_drop(boat.hull, side, surface) <= push_of_drop(boat.hull, side, clean)
+      on_soap += lasting_push(boat.hull, side, surface)
+      on_clean += lasting_push(boat.hull, side, clean)
+    }
+  }
+
+  expect on_clean / 4 < on_soap < on_clean * 9 / 10
 }
 
 test "soap ahead of the bow holds a boat back" {
