@@ -9,6 +9,8 @@ pub type Shade = Int where 0 <= it <= thickest
 pub type Film { shades: List<Shade> } where shades.size == basin.cell_count
 
 pub fn Film.new(surface: Water) -> Film {
+  claim every cell in 0..basin.cell_count { result.shades[cell] == shade_of(surface.soap[cell]) }
+
   Film { shades: surface.soap.map(soap => shade_of(soap)) }
 }
 
@@ -35,4 +37,12 @@ test "a drop can still be seen half a minute later" {
   surface.add_drop(basin.point_at(30.0, 7.0))
   for _ in 0..600 { surface.tick() }
   expect Film(surface).shades.count(shade => shade > 0) >= 20
+}
+
+test "each shade is an equal step of lost tension" {
+  clean = F64(water.tension(0))
+  for soap in 0..=water.saturated {
+    lost = 1.0 - F64(water.tension(soap * basin.whole_share)) / clean
+    expect (F64(shade_of(soap)) - 15.0 * lost).abs() < 0.501
+  }
 }

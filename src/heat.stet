@@ -22,9 +22,15 @@ pub type Heat {
   // A key that's pressed while the dropper is filling waits for it, so that quick taps aren't lost.
   wanted: Side? = none,
 }
+  // Each rival's boat has one pilot, and the player's has none.
+  claim @pilots.size == 3 and every at in 0..3 { @pilots[at].0 == at + 1 }
 
 // The seed draws the lanes, and varies the rivals' timing.
 pub fn Heat.new(seed: Int, level: Level) -> Heat {
+  claim every boat in result.race.boats {
+    boat.drops_left == race.drops_per_boat and boat.status is :racing
+  }
+
   var lanes: [Entry; race.boat_count] = [0, 1, 2, 3], rng = random.new(seed)
   rng.shuffle(edit lanes)
   pilots =
@@ -40,6 +46,23 @@ pub fn Heat.own_boat(self) -> Boat { @race.boats[player] }
 pub fn Heat.ask_for_drop(edit self, side: Side) { @wanted = side }
 
 pub fn Heat.tick(edit self) {
+  // Every rival is asked, and is shown the film and the boats that were on the screen.
+  claim Pilot.decide.calls.size == 3
+  claim before Pilot.decide(_, seen, boats, _) {
+    seen == Film((old self).race.surface) and identical(boats, (old self).race.boats)
+  }
+
+  // A drop falls only for the player's key, or for the choice of that boat's pilot.
+  claim before Race.release(_, boat, side) {
+    if boat == player {
+      (old self).wanted == side
+    } else {
+      last Pilot.decide(entry: boat) returned some(chosen) and chosen == side
+    }
+  }
+
+  claim Race.tick.calls.size == 1
+
   // Every pilot decides before any drop falls, so none sees another's move early.
   (seen, boats) = (@film(), @race.boats)
   for edit rival in @pilots {

@@ -1,4 +1,5 @@
 import ./basin
+import ./water { Water }
 
 // Runs a whole heat in which a pilot presses the player's keys.
 fn raced(seed: Int, level: Level, own_level: Level) -> Heat {
@@ -44,6 +45,30 @@ test "rivals get past a player who never moves" {
   for _ in 0..180 * race.ticks_per_second { heat.tick() }
   expect heat.race.boats.count(boat => boat.status is :finished(_)) == 3
   expect heat.own_boat().drops_left == race.drops_per_boat
+}
+
+// Runs a heat's pilots by hand, with the player idle. They're shown a clean basin if they're blind.
+fn raced_by_hand(take heat: Heat, ticks: Int, is_blind: Bool) -> [Boat; race.boat_count] {
+  for _ in 0..ticks {
+    seen = Film(if is_blind { Water.new() } else { heat.race.surface })
+    boats = heat.race.boats
+    for edit rival in heat.pilots {
+      if rival.1.decide(seen, boats, rival.0) is some(side) { heat.race.release(rival.0, side) }
+    }
+
+    heat.race.tick()
+  }
+
+  heat.race.boats
+}
+
+test "rivals race by the visible film alone, and would race differently without it" {
+  set_time_limit(120s)
+  start = Heat(1, each(Level.all))
+  var heat = copy start
+  for _ in 0..600 { heat.tick() }
+  expect heat.race.boats == raced_by_hand(start, 600, is_blind: false)
+  expect heat.race.boats != raced_by_hand(start, 600, is_blind: true)
 }
 
 test "a key that's pressed while the dropper fills is kept, but only one" {

@@ -1,5 +1,9 @@
 // A Session runs the view with no terminal.
 import random
+import vectors { vec2 }
+import ./basin
+import ./current
+import ./film { Film }
 import ./heat
 import ./pilot { Pilot }
 
@@ -12,11 +16,11 @@ fn game_of(take app: App, size: (Int, Int) = (80, 24)) -> Game {
   Game { app, session: ui.Session.new(size) }
 }
 
-fn Game.screen(edit self) -> Text {
-  @session
-    .render((edit provider) => with ui.View = edit provider { show(edit @app, @has_colors) })
-    .text()
+fn Game.frame(edit self) -> Frame {
+  @session.render((edit provider) => with ui.View = edit provider { show(edit @app, @has_colors) })
 }
+
+fn Game.screen(edit self) -> Text { @frame().text() }
 
 // Types the keys, lets some ticks pass, and returns the text on the screen.
 fn Game.play(edit self, keys: Str, ticks: Int = 0) -> Text {
@@ -114,4 +118,70 @@ test "without colors, the boats and the film can still be seen" {
   for _ in 0..300 { game.app.tick() }
   basin_rows = game.screen().lines()[1..22].join("\n")
   expect basin_rows.count("░") > 20 and not basin_rows.contains("▀")
+}
+
+// Whether a boat, the dots ahead of it, the tap, the drain or the line may be drawn over a point.
+fn may_be_covered(app: App, point: basin.Point) -> Bool {
+  app.heat.race.boats.any(boat => (boat.hull.position - point).length() < 4.5)
+    or (app.heat.own_boat().hull.position - point).length() < 10.0
+    or (current.tap - point).length() < 7.0
+    or (current.drain - point).length() <= current.mouth_radius
+    or (basin.distance_along(point) - race.line_distance).abs() < 1.0
+}
+
+test "a screen of 80 by 24 shows each open cell in its own color for the shade that rivals see" {
+  set_time_limit(120s)
+  expect Set.of(List.filled_by(16, shade => picture.film_color(shade))).size == 16
+
+  var game = game_of(App(1))
+  game.app.obey(:confirm)
+  for _ in 0..900 { game.app.tick() }
+
+  // Each character holds an upper pixel and a lower one.
+  var pixels = List<List<tui.Color>>()
+  for runs in game.frame().runs() {
+    var upper = List<tui.Color>(), lower = List<tui.Color>()
+    for run in runs {
+      for mark in run.text.chars {
+        upper.push(if mark == '▀' { run.style.color } else { run.style.background })
+        lower.push(run.style.background)
+      }
+    }
+
+    pixels.push(upper)
+    pixels.push(lower)
+  }
+
+  seen = Film(game.app.heat.race.surface)
+  open = basin.centers.filter(point => not may_be_covered(game.app, point))
+  expect open.size > basin.cell_count * 2 / 3 and open.count(point => seen.shade_at(point) > 2) > 50
+  for point in open {
+    // The basin starts below the top line and one pixel of margin.
+    color = pixels[point.y.to_int_clamped() + 3][point.x.to_int_clamped()]
+    expect color == picture.film_color(seen.shade_at(point))
+  }
+}
+
+test "without colors, the marks follow the shades that rivals see" {
+  set_time_limit(120s)
+  var game = game_of(App(1))
+  game.has_colors = false
+  game.app.obey(:confirm)
+  for _ in 0..900 { game.app.tick() }
+
+  (rows, seen) =
+    (game.screen().lines().map(line => line.char_list()), Film(game.app.heat.race.surface))
+  var marks = Set<Text>()
+  for upper in basin.centers {
+    (column, y, lower) =
+      (upper.x.to_int_clamped(), upper.y.to_int_clamped(), upper + vec2(0.0, 1.0))
+    if y % 2 == 0 or not basin.is_water(lower) or may_be_covered(game.app, upper) { continue }
+
+    // A character stands for two cells.
+    mark = sketch.film_mark((seen.shade_at(upper) + seen.shade_at(lower) + 1) / 2)
+    expect "{rows[(y + 3) / 2].get(column) else ' '}" == mark
+    marks.add(mark)
+  }
+
+  expect marks.size >= 4
 }
