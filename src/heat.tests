@@ -82,3 +82,33 @@ test "a key that's pressed while the dropper fills is kept, but only one" {
   for _ in 0..40 { heat.tick() }
   expect heat.own_boat().drops_left == race.drops_per_boat - 2
 }
+
+test "the last key pressed is the one that falls, a quarter of a second after the drop before" {
+  (first, last) = each((Side.left, Side.right), (Side.right, Side.left))
+  var heat = Heat(0, :keen)
+  for side in [first, first, first, first, last] {
+    heat.ask_for_drop(side)
+    heat.tick()
+    expect heat.own_boat().drops_left == race.drops_per_boat - 1
+  }
+
+  var other_way = copy heat
+  other_way.ask_for_drop(first)
+  other_way.tick()
+  heat.tick()
+  expect heat.own_boat().drops_left == race.drops_per_boat - 2
+  expect (heat.own_boat().hull.spin > other_way.own_boat().hull.spin) == (last is :right)
+}
+
+test "the seed alone draws the lanes, and the player can draw any of them" {
+  var own_lanes = Set<Int>()
+  for seed in 0..30 {
+    boats = Heat(seed, :gentle).race.boats
+    for level in Level.all { expect Heat(seed, level).race.boats == boats }
+    lanes = boats.map(boat => basin.radius_at(boat.hull.position).to_int_clamped())
+    expect Set.of(lanes).size == race.boat_count
+    own_lanes.add(lanes[player])
+  }
+
+  expect own_lanes.size == race.boat_count
+}

@@ -72,6 +72,9 @@ fn on_line(lane: Entry) -> Boat {
 }
 
 pub fn Boat.can_release(self) -> Bool {
+  // The dropper takes a quarter of a second to fill.
+  claim result == (@status is :racing and @drops_left > 0 and 4 * @since_drop >= ticks_per_second)
+
   @status is :racing and @drops_left > 0 and @since_drop >= refill_ticks
 }
 
@@ -86,6 +89,21 @@ pub fn Race.release(edit self, entry: Entry, side: Side) {
         - if other == entry and (old @boats)[entry].can_release() { 1 } else { 0 }
   }
 
+  // The drop acts only through the water: it lands at the stern, and moves no boat by itself.
+  claim if (old @boats)[entry].can_release() {
+    @surface.is_after_drop(old @surface, (old @boats)[entry].hull.stern(side))
+      and @boats[entry].since_drop == 0
+  } else {
+    identical(self, old self)
+  }
+
+  claim every other in 0..boat_count {
+    before = (old @boats)[other]
+    identical(@boats[other].hull, before.hull)
+      and @boats[other].progress == before.progress
+      and @boats[other].status == before.status
+  }
+
   if not @boats[entry].can_release() { return }
   @surface.add_drop(@boats[entry].hull.stern(side))
   @boats[entry].drops_left -= 1
@@ -94,7 +112,7 @@ pub fn Race.release(edit self, entry: Entry, side: Side) {
 
 pub fn Race.tick(edit self) {
   claim every entry in 0..boat_count { @boats[entry].drops_left == (old @boats)[entry].drops_left }
-  claim @ticks == old @ticks + 1
+  claim @ticks == old @ticks + 1 and Water.tick.calls.size == 1
 
   // Whatever a boat's place or status, all that moves it is the water's pull, and then shoves.
   claim if pulled(hulls_of(old @boats), @surface) returns hulls {

@@ -19,6 +19,16 @@ test "without a drop, nobody moves" {
   expect race.boats.all(boat => boat.progress < 0)
 }
 
+test "every bow starts behind the line, and the outer lanes slightly ahead" {
+  boats = new_race().boats
+  for lane, boat in boats {
+    expect basin.distance_along(boat.hull.bow(:left)) < line_distance
+    if lane > 0 {
+      expect 0 < boat.progress - boats[lane - 1].progress < marks_per_lap / 100
+    }
+  }
+}
+
 test "a boat at rest on clean water stays there, on any lap and in any place" {
   var race = new_race()
   distance = each(3.0, 30.0, 60.0, 100.0, 140.0)

@@ -49,6 +49,7 @@ pub spec fn dose(point: Point, cell: Int) -> Int {
 pub fn Water.tick(edit self) {
   claim @drops == old @drops
   claim @drained >= old @drained
+  claim last drain returned gone and @drained == old @drained + gone
 
   spread(edit @soap)
   if @since_drip < drip_ticks { drift(edit @soap) }

@@ -55,6 +55,14 @@ test "the tap pushes soap away, and none is lost until it reaches the drain" {
   expect water.soap.sum() == soap_per_drop and water.drained == 0
 }
 
+test "the drain takes soap from its own mouth, and from nowhere else" {
+  var soap: List<Size> = List.filled(basin.cell_count, 100)
+  expect drain(edit soap) > 0
+  for cell, center in basin.centers {
+    expect (soap[cell] < 100) == ((center - vec2(10.0, 20.0)).length() <= 2.0)
+  }
+}
+
 test "a drop beside the drain goes down it" {
   var water = Water.new()
   water.add_drop(current.drain + vec2(0.0, 4.0))
