@@ -17,10 +17,18 @@ pub type App {
   pub readonly level: Level = :gentle,
   seed: Int,
 }
+  // The player is never left to watch: the results are up just when their boat is finished or out.
+  claim (@phase is :results) == (@heat.race.boats[heat.player].status is not :racing)
 
 pub fn App.new(seed: Int) -> App { App { heat: Heat(seed, :gentle), seed } }
 
 pub fn App.obey(edit self, command: Command) {
+  // Only a drop in mid-race, or a new race, touches the heat.
+  claim identical(@heat, old @heat)
+    or (old @phase is :racing and command is :drop(_) and identical(@heat.race, old @heat.race))
+    or (old @phase is :title | :results and command is :confirm)
+    or (old @phase is :paused and command is :restart)
+
   match (@phase, command) {
     (:title | :results, :choose(level)) => @level = level
     (:title | :results, :confirm) | (:paused, :restart) => @start_heat()
@@ -47,6 +55,9 @@ pub fn App.is_running(self) -> Bool {
 }
 
 pub fn App.tick(edit self) {
+  claim if old @phase is :title | :countdown(_) | :paused { identical(@heat, old @heat) }
+  claim if old @phase is :racing { @heat.race.ticks == old @heat.race.ticks + 1 }
+
   if not @is_running() { return }
   if @phase is :countdown(left) {
     @phase = if left > 1 { :countdown(left - 1) } else { :racing }

@@ -57,3 +57,22 @@ test "the rivals finish behind the results, and the next race starts on clean wa
   app.obey(:confirm)
   expect app.phase is :countdown(_) and app.level == :keen and app.heat.race.surface.soap.sum() == 0
 }
+
+// Whether the next ten seconds of the app's race, after its countdown, are those of `expected`.
+fn races_like(edit app: App, take expected: Heat) -> Bool {
+  wait(edit app, 13)
+  for _ in 0..10 * race.ticks_per_second { expected.tick() }
+  app.heat.race.boats == expected.race.boats
+}
+
+test "the chosen level reaches the race, and each race has a new draw" {
+  var app = App(1)
+  level = each(Level.all)
+  app.obey(:choose(level))
+  app.obey(:confirm)
+  expect races_like(edit app, Heat(1, level))
+
+  app.obey(:pause)
+  app.obey(:restart)
+  expect races_like(edit app, Heat(2, level))
+}

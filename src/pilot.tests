@@ -36,3 +36,16 @@ test "only the spoiler leaves the short way to cut in front of a chaser" {
   expect first_drop(:spoiler, 0.0, Water.new(), vec2(28.0, 36.0)) == :right
   expect first_drop(:hugger, 0.0, Water.new(), vec2(28.0, 36.0)) == :left
 }
+
+test "a pilot whose boat has stopped spends a drop, so that no race is left hanging" {
+  var boats = copy Race([0, 1, 2, 3]).boats
+  boats[0].drops_left = each(1, race.drops_per_boat)
+  var pilot = Pilot(each(Temper.all), each(Level.all), random.new(1)), drops = 0
+  seen = Film(Water.new())
+  for _ in 0..50 {
+    if pilot.decide(seen, boats, 0) is not none { drops += 1 }
+  }
+
+  // The boat gets nowhere, so none of these but the first is due by its progress.
+  expect drops >= 10
+}

@@ -36,6 +36,7 @@ fn Game.play(edit self, keys: Str, ticks: Int = 0) -> Text {
 test "the title explains the keys, and lets the level be chosen" {
   var game = game_of(App(1))
   expect game.screen().contains("drop on the left") and game.screen().contains("[1 gentle]")
+  expect game.play("2").contains("[2 keen]") and game.play("1").contains("[1 gentle]")
   expect game.play("3").contains("[3 ruthless]")
   expect not game.play("\r").contains("Regatta")
 }
@@ -54,6 +55,17 @@ test "Space pauses, with no timer left running, and R then starts again" {
   _ = game.play(left, 1)
   expect game.play(" ").contains("Paused") and game.session.next_timeout() is none
   expect game.play("r").contains("Drops 120")
+}
+
+test "on a slow terminal, the race slows down and skips nothing" {
+  var game = game_of(App(1))
+  _ = game.play("\r", 60)
+  for _ in 0..4 {
+    game.session.advance(2s)
+    _ = game.screen()
+  }
+
+  expect game.app.heat.race.ticks == 4 and game.screen().contains("0:00.20")
 }
 
 test "Q quits from anywhere" {
@@ -98,6 +110,26 @@ test "a player who steers well wins, and is shown the results" {
   screen = game.screen()
   expect screen.contains("You win!") and screen.contains("Lap 3/3   1st")
   expect screen.contains("still on lap")
+}
+
+test "a player who dawdles is told each lap, and that the rivals came first" {
+  set_time_limit(120s)
+  var game = game_of(App(1)), stand_in = Pilot(:purist, :keen, random.new(1)), calls = Set<Text>()
+  game.app.obey(:confirm)
+  while game.app.phase is not :results {
+    race_now = game.app.heat.race
+    if race_now.ticks > 120 * race.ticks_per_second {
+      if stand_in.decide(game.app.heat.film(), race_now.boats, heat.player) is some(side) {
+        game.app.obey(:drop(side))
+      }
+    }
+
+    game.app.tick()
+    calls.add(scoreboard.call(game.app) else "")
+  }
+
+  expect calls.has("Lap 2") and calls.has("Last lap")
+  expect game.screen().contains("You came 4th") and game.screen().contains("4th  You   ")
 }
 
 test "every screen can be drawn at any size" {
