@@ -5,6 +5,8 @@
 import math { pi }
 import vectors { vec2 }
 
+part proofs/afloat
+
 pub type Point = vectors.Vec2<F64>
 
 pub const width = 80
@@ -64,8 +66,20 @@ pub fn course_direction(point: Point) -> Point {
   -from_spine(point).normalize_or_zero().perpendicular()
 }
 
+// A step of up to three cells each way, which is several times what a racing boat covers in a tick.
+pub spec fn is_short(step: Point) -> Bool { step.x.abs() <= 3.0 and step.y.abs() <= 3.0 }
+
+// Whether a point is about the basin, and far enough from the spine to be on one side of it.
+pub spec fn is_near_water(point: Point) -> Bool {
+  point.x.abs() <= 85.0 and point.y.abs() <= 85.0 and radius_at(point) >= 0.1
+}
+
 // The nearest point to `point` that is at least `margin` from both walls.
 pub fn afloat(point: Point, margin: F64) -> Point {
+  claim if is_near_water(point) and 1.0 <= margin <= 2.0 { is_water(result) } by {
+    lands_on_water(point, radius_at(point).clamp(inner_radius + margin, outer_radius - margin))
+  }
+
   out = from_spine(point)
   direction = out.normalize() else vec2(0.0, 1.0)  // On the spine itself, both sides are as near.
   radius = out.length().clamp(inner_radius + margin, outer_radius - margin)

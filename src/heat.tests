@@ -12,6 +12,9 @@ fn raced(seed: Int, level: Level, own_level: Level) -> Heat {
     heat.tick()
     expect heat.race.ticks < 300 * race.ticks_per_second
     expect heat.race.boats.all(boat => basin.is_water(boat.hull.position))
+
+    // The proof that a boat stays afloat is for steps of up to three cells.
+    expect heat.race.boats.all(boat => boat.hull.velocity.length() < 1.5)
   }
 
   heat

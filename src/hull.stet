@@ -116,6 +116,10 @@ pub proof fn drop_pushes_less_on_soap(
 
 // Moves the hull for one tick.
 pub fn Hull.sail(edit self, pull: Pull) {
+  // That the step is short is only tested, since the prover can't bound a sine or a cosine.
+  claim last Hull.move_by(_, step) returned _
+    and if basin.is_water(old @position) and basin.is_short(step) { basin.is_water(@position) }
+
   ahead = @velocity.dot(@forward()) * glide + F64(pull.ahead) * thrust
   sideways = @velocity.dot(@rightward()) * slide + F64(pull.rightward) * slip
   @spin = @spin * whirl + F64(pull.turn) * twist
@@ -127,6 +131,10 @@ pub fn Hull.sail(edit self, pull: Pull) {
 // A wall stops the part of the move that goes into it, and turns the bow along itself, so that no
 // boat is stuck facing one.
 fn Hull.move_by(edit self, step: Point) {
+  claim if basin.is_water(old @position) and basin.is_short(step) { basin.is_water(@position) } by {
+    basin.short_step_stays_near(old @position, step)
+  }
+
   wanted = @position + step
   @position = basin.afloat(wanted, half_beam)
   into_wall = (wanted - @position).normalize() else return
@@ -140,6 +148,12 @@ fn Hull.move_by(edit self, step: Point) {
 
 // Pushes two hulls apart if they overlap. Paper doesn't bounce, so neither gains any speed.
 pub fn jostle(edit a: Hull, edit b: Hull) {
+  claim if basin.is_water(old a.position)
+      and basin.is_water(old b.position)
+      and (old b.position - old a.position).length() >= 0.1 {
+    basin.is_water(a.position) and basin.is_water(b.position)
+  }
+
   apart = b.position - a.position
   overlap = 2.0 * half_beam - apart.length()
   if overlap <= 0.0 { return }
