@@ -1,4 +1,5 @@
 import ./basin
+import ./scoreboard
 import ./water { Water }
 
 // Runs a whole heat in which a pilot presses the player's keys.
@@ -40,6 +41,21 @@ test "the player can win, and that's harder at a higher level" {
   }
 
   expect wins[0] >= 3 and wins[0] > wins[1]
+}
+
+test "the player is told of a win only if nobody finished sooner" {
+  set_time_limit(120s)
+  verdicts = ["You win!", "You came 2nd", "You came 3rd", "You came 4th"]
+  var places = Set<Int>()
+  for seed in 0..6 {
+    heat = raced(seed, :keen, :keen)
+    :finished(own_tick) = heat.own_boat().status else continue
+    sooner = heat.race.boats.count(boat => boat.status is :finished(tick) and tick < own_tick)
+    expect scoreboard.verdict(heat) == verdicts[sooner]
+    places.add(sooner)
+  }
+
+  expect places.size >= 3
 }
 
 test "rivals get past a player who never moves" {

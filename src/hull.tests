@@ -143,6 +143,14 @@ test "a boat that runs into a wall stays afloat, and is turned along the course"
   expect basin.is_water(boat.position) and boat.forward().x > 0.8
 }
 
+test "scraping along a wall slows a boat" {
+  (on_wall, clear) = (vec2(30.0, 37.7), vec2(30.0, 30.0))
+  start = Hull { position: on_wall, heading: 0.05, velocity: vec2(0.3, 0.015) }
+  scraped = sailed(start, Water.new(), 1)
+  expect scraped.velocity.x
+    < sailed(Hull { ..start, position: clear }, Water.new(), 1).velocity.x * 0.95
+}
+
 test "boats that overlap are parted, even from the same spot" {
   var a = cruising(0.0), b = cruising(0.0)
   b.position.x += each(0.0, 1.0)

@@ -36,3 +36,19 @@ test "it says so if there's no terminal" {
   Terminal.attached = false
   expect main() == 1 and Log.lines.any(line => line.contains("can't use the terminal"))
 }
+
+// All that's drawn until the countdown, when the boats stand in their lanes.
+fn drawn_with_seed(seed: Str) -> List<u8> {
+  Env.arguments = ["--seed", seed]
+  from = Stdout.out.size
+  Stdin.after(1s, "\r")
+  Stdin.after(2s, "q")
+  expect main() == 0
+  copy Stdout.out[from..]
+}
+
+test "the same seed draws the same lanes" {
+  run_as_written()  // If the q were lost, the program would rightly keep running.
+  expect drawn_with_seed("3") == drawn_with_seed("3")
+  expect drawn_with_seed("3") != drawn_with_seed("4")
+}

@@ -49,11 +49,12 @@ test "each steering key spends a drop, and turns the boat its way" {
   expect game.app.heat.own_boat().hull.heading.sign() == turn
 }
 
-test "Space pauses, with no timer left running, and R then starts again" {
+test "Space, P or Esc pauses, with no timer left running, and R then starts again" {
   var game = game_of(App(1))
   _ = game.play("\r", 60)
   _ = game.play(left, 1)
-  expect game.play(" ").contains("Paused") and game.session.next_timeout() is none
+  expect game.play(each(" ", "p", "P", "\x1b")).contains("Paused")
+    and game.session.next_timeout() is none
   expect game.play("r").contains("Drops 120")
 }
 
