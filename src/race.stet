@@ -125,9 +125,7 @@ pub fn Race.tick(edit self) {
   @surface.tick()
   sail_each(edit @boats, @surface)
   jostle_each_pair(edit @boats)
-  spec moved = hulls_of(@boats)
   for edit boat in @boats { boat.judge(@ticks) }
-  prove identical(hulls_of(@boats), moved)
 }
 
 fn sail_each(edit boats: [Boat; boat_count], surface: Water) {

@@ -201,5 +201,7 @@ pub proof fn drop_takes_less_from_soap(
 
   soapier_is_thicker(cleaner.0, soapier.0, shares_of(point))
   drop_adds_its_splash(cleaner.0, cleaner.1, drop, shares_of(point))
+
+  // The splash is the same on both, so the rest is the shape of `tension`.
   drop_adds_its_splash(soapier.0, soapier.1, drop, shares_of(point))
 }

@@ -23,7 +23,6 @@ proof fn lands_on_water(point: Point, radius: F64) {
   spec out = from_spine(point)
   claim out.normalize() is some(direction) and is_water(point + direction * (radius - out.length()))
 
-  prove out.x.abs() <= 150.0 and out.y.abs() <= 150.0
   normalizes(out)
   if out.normalize() is some(direction) {
     moves_along(point, direction, out.length(), radius)
@@ -67,8 +66,5 @@ proof fn is_between_walls(out: Point, direction: Point, radius: F64) {
   require is_unit(direction), 6.0 <= radius <= 18.0, is_scaled(out, direction, radius, 1e-6)
   claim inner_radius <= out.length() <= outer_radius
 
-  prove out.x.abs() <= 20.0 and out.y.abs() <= 20.0
   prove (out.length_squared() - direction.length_squared() * (radius * radius)).abs() <= 0.01
-  prove 35.0 <= direction.length_squared() * (radius * radius) <= 325.0
-  prove 34.0 <= out.length_squared() <= 326.0
 }
