@@ -44,6 +44,16 @@ pub type Race {
   // Every drop on the water was paid for by a boat.
   claim @surface.drops + @boats.sum(boat => boat.drops_left) == boat_count * drops_per_boat
   claim every boat in @boats { has_earned_status(boat) }
+  // Nothing but a tick moves a boat, or changes how it stands in the race.
+  claim every method except [tick] {
+    every entry in 0..boat_count { is_unmoved((old @boats)[entry], @boats[entry]) }
+  }
+
+spec fn is_unmoved(before: Boat, after: Boat) -> Bool {
+  identical(after.hull, before.hull)
+    and after.progress == before.progress
+    and after.status == before.status
+}
 
 // The claims spell out the laps and the times, so that a slip in a constant can't change them too.
 spec fn has_earned_status(boat: Boat) -> Bool {
@@ -89,19 +99,12 @@ pub fn Race.release(edit self, entry: Entry, side: Side) {
         - if other == entry and (old @boats)[entry].can_release() { 1 } else { 0 }
   }
 
-  // The drop acts only through the water: it lands at the stern, and moves no boat by itself.
+  // The drop acts only through the water: it lands at the stern, on the chosen side.
   claim if (old @boats)[entry].can_release() {
     @surface.is_after_drop(old @surface, (old @boats)[entry].hull.stern(side))
       and @boats[entry].since_drop == 0
   } else {
     identical(self, old self)
-  }
-
-  claim every other in 0..boat_count {
-    before = (old @boats)[other]
-    identical(@boats[other].hull, before.hull)
-      and @boats[other].progress == before.progress
-      and @boats[other].status == before.status
   }
 
   if not @boats[entry].can_release() { return }
