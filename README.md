@@ -26,19 +26,42 @@ straight, about twice a second. Dark blue water is clean, and pink is thick with
 line, Moss goes looking for clean water, and Gold cuts in to foul whoever is behind.
 
 ## What's proved
-- All the soap ever dropped is on the water or has been drained. Spreading and the tap's flow lose
-  none, and draining takes it only from the drain's cells.
-- An even film of any thickness pulls a hull neither ahead, sideways nor round.
-- The same added soap never takes more tension from soapy water than from cleaner water. It always
-  takes some from clean water, and none from saturated water.
-- Every boat starts with the same number of drops. A release costs that boat one and the others
-  none, and every drop on the water was paid for.
-- No boat is marked as finished with less than three laps of progress. Working out progress from a
-  boat's position is only tested.
-- The standings list each boat once: finishers by their time, and then the rest by their progress.
+Each of these is followed by where its proof stops.
 
-## What's only tested
-How a pull becomes motion, that a whole drop does less on fouled water, that boats stay on the
-water, that races end and can be won, the rivals' routes, and the screen and its keys. The code that
-steers a rival is given only the film that's drawn and the boats, and never the water itself.
-Indexes and sums that the compiler couldn't prove safe are checked at run time.
+- **Soap.** All the soap ever dropped is on the water or has been drained. Spreading and the tap's
+  flow lose none, and all that counts as drained came from the drain's cells. Which cells those are,
+  and that the basin does clear, are only tested.
+- **Thrust.** A film that's even under a hull pulls it neither ahead, sideways nor round. In a race,
+  a boat is moved only by that pull and by shoves, in the same way whatever its place or status. How
+  a pull or a shove becomes motion is only tested, and so is that coasting, walls and shoves add no
+  speed.
+- **Fouled water.** As a drop lands, it adds no more to the pull ahead on soapier water than on
+  cleaner water, if none of it lands under the bow. Added soap always takes some tension from clean
+  water, and none from saturated water. That a drop misses the bow is only tested. So is what it
+  does as it spreads, which is less on fouled water overall, but not for every drop (see NOTES.md).
+- **Drops.** Every boat starts with the same number. A release costs that boat one and the others
+  none, lands at its stern, and works just when the boat is racing and has had a quarter of a second
+  to refill. Every drop on the water was paid for, and falls only for the player's key or that
+  rival's own choice. That a key isn't lost is only tested.
+- **Rivals.** In every tick, they're shown the film of the race's own water, and the boats, as they
+  were before anyone's drop. Their code isn't handed the water itself. That the screen draws the
+  same film, and that they choose good routes from it, are only tested.
+- **Finishing.** A boat is finished just when it has three laps of progress, and is timed in that
+  tick. It's out just when it's short of that six seconds after its last drop. Neither result
+  changes later. Progress follows the boat's place on the lap, forward or back. Working out that
+  place from its position, and that boats start behind the line, are only tested.
+- **Standings.** They list each boat once: finishers by their time, and in the same tick by how far
+  they're past the line, and then the rest by their progress.
+- **Staying afloat.** A boat on the water is still on it after a step of up to three cells each way,
+  or after a shove between boats that are at least a tenth of a cell apart. That boats start on the
+  water and never go that fast, and shoves between closer boats, are only tested.
+- **Waiting.** The game is at its results just when the player is finished or out. The race stands
+  still during the title, the countdown and a pause. That the rivals all come to an end is only
+  tested.
+
+## What else is only tested
+That races can be won, the levels, the draw of lanes, and the screen and its keys.
+
+## What's checked at run time
+Indexes and sums that the compiler couldn't prove safe, and that a boat's position and heading are
+numbers. The proofs are about calls that return, and don't rule out a panic there.

@@ -195,7 +195,7 @@ test "a drop pushes no harder on the faintest trace of soap than on clean water"
   }
 }
 
-test "a drop never lands on the water under the bow, even in a corner of the wall" {
+test "a drop never lands on the water under the bow, even against a wall" {
   set_time_limit(120s)
   for radius in [6.3, 6.8, 12.0, 17.2, 17.7] {
     for distance in 0..155 {
