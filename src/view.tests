@@ -49,6 +49,14 @@ test "each steering key spends a drop, and turns the boat its way" {
   expect game.app.heat.own_boat().hull.heading.sign() == turn
 }
 
+test "left and right struck together both fall, in that order" {
+  var game = game_of(App(1))
+  _ = game.play("\r", 60)
+  expect game.play(left + right, 3).contains("Drops 119")
+  expect game.app.heat.own_boat().hull.heading < 0.0
+  expect game.play("", 3).contains("Drops 118")
+}
+
 test "Space, P or Esc pauses, with no timer left running, and R then starts again" {
   var game = game_of(App(1))
   _ = game.play("\r", 60)
