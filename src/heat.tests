@@ -119,6 +119,49 @@ test "the last key pressed is the one that falls, a quarter of a second after th
   expect (heat.own_boat().hull.spin > other_way.own_boat().hull.spin) == (last is :right)
 }
 
+// A key, and how many ticks pass before the next. With none, both come in the same tick.
+data Tap { side: Side, gap: Gap }
+type Gap = Int where 0 <= it <= 7
+
+// The tick in which each drop should fall. A key that finds the dropper full and free falls at
+// once, and of the keys pressed after it, the last falls when the dropper is full again.
+fn drops_owed(taps: [Tap]) -> Map<Int, Side> {
+  var owed = Map<Int, Side>(), now = 0, full_at = 0
+  for tap in taps {
+    if now > full_at and owed.has(full_at) { full_at += 5 }
+    if now >= full_at and not owed.has(full_at) {
+      owed[now] = tap.side
+      full_at = now + 5
+    } else {
+      owed[full_at] = tap.side
+    }
+
+    now += tap.gap
+  }
+
+  owed
+}
+
+test "however keys are timed, the drops that they're owed fall, and no others" (taps: [Tap; 10]) {
+  set_time_limit(120s)
+  var heat = Heat(0, :keen), expected = Heat(0, :keen)
+  for tap in taps {
+    heat.ask_for_drop(tap.side)
+    for _ in 0..tap.gap { heat.tick() }
+  }
+
+  for _ in 0..15 { heat.tick() }
+
+  owed = drops_owed(taps)
+  for now in 0..heat.race.ticks {
+    if owed.get(now) is some(side) { expected.ask_for_drop(side) }
+    expected.tick()
+  }
+
+  expect heat.own_boat().drops_left == race.drops_per_boat - owed.size
+  expect heat.race.boats == expected.race.boats
+}
+
 test "the seed alone draws the lanes, and the player can draw any of them" {
   var own_lanes = Set<Int>()
   for seed in 0..30 {
