@@ -18,7 +18,7 @@ The brief leaves these open. Each has the answer that the game gives today.
 7. No boat leaves the water, and I can't be left waiting for a race that never ends.
 
 ## Other rules
-- The dropper takes a quarter of a second to fill. The last key pressed meanwhile is kept, and released when it's full.
+- A key that finds the dropper full always falls. The dropper then takes a quarter of a second to fill. The last key pressed meanwhile is kept, and released when it's full.
 - Drops are ignored during the countdown and a pause.
 - Lanes are drawn by lot, and the outer ones start slightly ahead.
 - Going backward takes progress off again.

@@ -19,8 +19,10 @@ pub table name_of(entry: Entry) -> Str {
 pub type Heat {
   pub readonly race: Race,
   pilots: List<(Entry, Pilot)>,
-  // A key that's pressed while the dropper is filling waits for it, so that quick taps aren't lost.
-  wanted: Side? = none,
+  // A key that found the dropper full. It falls in the next tick, whatever is pressed after it.
+  falling: Side? = none,
+  // The last key that found the dropper busy. It waits its turn, so that quick taps aren't lost.
+  kept: Side? = none,
 }
   // Each rival's boat has one pilot, and the player's has none.
   claim @pilots.size == 3 and every at in 0..3 { @pilots[at].0 == at + 1 }
@@ -43,7 +45,10 @@ pub fn Heat.film(self) -> Film { Film(@race.surface) }
 
 pub fn Heat.own_boat(self) -> Boat { @race.boats[player] }
 
-pub fn Heat.ask_for_drop(edit self, side: Side) { @wanted = side }
+pub fn Heat.ask_for_drop(edit self, side: Side) {
+  is_dropper_free = @own_boat().can_release() and @falling is none and @kept is none
+  if is_dropper_free { @falling = side } else { @kept = side }
+}
 
 pub fn Heat.tick(edit self) {
   // Every rival is asked, and is shown the film and the boats that were on the screen.
@@ -55,7 +60,7 @@ pub fn Heat.tick(edit self) {
   // A drop falls only for the player's key, or for the choice of that boat's pilot.
   claim before Race.release(_, boat, side) {
     if boat == player {
-      (old self).wanted == side
+      ((old self).falling else (old self).kept) == side
     } else {
       last Pilot.decide(entry: boat) returned some(chosen) and chosen == side
     }
@@ -69,6 +74,9 @@ pub fn Heat.tick(edit self) {
     if rival.1.decide(seen, boats, rival.0) is some(side) { @race.release(rival.0, side) }
   }
 
-  if @own_boat().can_release() and @wanted.take() is some(side) { @race.release(player, side) }
+  if @own_boat().can_release() and (@falling.take() else @kept.take()) is some(side) {
+    @race.release(player, side)
+  }
+
   @race.tick()
 }
