@@ -19,6 +19,15 @@ test "q quits, and the terminal is put back" {
   expect Stdout.out.contains("Drops")
 }
 
+test "Esc pauses, even if a steering key comes right behind it" {
+  run_as_written()  // If the q were lost, the program would rightly keep running.
+  Stdin.after(1s, "\r")
+  Stdin.after(4200ms, "\x1b")
+  Stdin.after(4220ms, each("a", "D", "\x1b[D", "\x1b[C"))
+  Stdin.after(4500ms, "q")
+  expect main() == 0 and Stdout.out.contains("Paused")
+}
+
 test "Ctrl-C isn't a success" {
   run_as_written()
   Stdin.after(1s, "\x03")
