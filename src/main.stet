@@ -25,7 +25,8 @@ fn run_on_screen(edit app: App) -> ui.Ending {
   (ending, received) = terminal.full_screen(time_to_stop, screen => with ScreenIo = screen.io() {
     ui.run(
       edit app,
-      ui.Options { uses_mouse: false },
+      // With Alt keys, an Esc and a quick steering key would be read as one key, and not pause.
+      ui.Options { uses_mouse: false, uses_alt: false },
       (edit draft, edit provider) => with ui.View = edit provider {
         view.show(edit draft, has_colors)
       },
