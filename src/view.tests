@@ -66,6 +66,14 @@ test "Space, P or Esc pauses, with no timer left running, and R then starts agai
   expect game.play("r").contains("Drops 120")
 }
 
+test "a pause holds the countdown, which then carries on from where it was" {
+  var game = game_of(App(1))
+  expect game.play("\r", 30).contains("Ready... 2")
+  expect game.play(" ", 100).contains("Paused") and game.app.heat.race.ticks == 0
+  expect game.play(" ", 29).contains("Ready... 1")
+  expect game.play("", 1).contains("Go!")
+}
+
 test "on a slow terminal, the race slows down and skips nothing" {
   var game = game_of(App(1))
   _ = game.play("\r", 60)
