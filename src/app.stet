@@ -29,6 +29,11 @@ pub fn App.obey(edit self, command: Command) {
     or (old @phase is :title | :results and command is :confirm)
     or (old @phase is :paused and command is :restart)
 
+  // Until the player's race is over, they can always stop the clock.
+  claim if command is :pause and (old self).is_running() and old @phase is not :results {
+    not @is_running()
+  }
+
   match (@phase, command) {
     (:title | :results, :choose(level)) => @level = level
     (:title | :results, :confirm) | (:paused, :restart) => @start_heat()
@@ -55,6 +60,7 @@ pub fn App.is_running(self) -> Bool {
 }
 
 pub fn App.tick(edit self) {
+  claim if not (old self).is_running() { identical(self, old self) }
   claim if old @phase is :title | :countdown(_) | :paused { identical(@heat, old @heat) }
   claim if old @phase is :racing { @heat.race.ticks == old @heat.race.ticks + 1 }
 
