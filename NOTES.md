@@ -19,7 +19,7 @@ The brief leaves these open. Each has the answer that the game gives today.
 
 ## Other rules
 - A key that finds the dropper full always falls. The dropper then takes a quarter of a second to fill. The last key pressed meanwhile is kept, and released when it's full.
-- Drops are ignored during the countdown and a pause.
+- Drops are ignored during the countdown and a pause. A pause holds the countdown too.
 - Alt with a letter counts as Esc and then that letter, since a terminal sends both the same way.
 - Lanes are drawn by lot, and the outer ones start slightly ahead.
 - Going backward takes progress off again.

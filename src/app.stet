@@ -6,8 +6,12 @@ import ./race
 
 const countdown_ticks = 3 * race.ticks_per_second
 
-// The rivals race on behind the results, until they're done too.
-pub type Phase = title | countdown(ticks_left: Size) | racing | paused | results
+pub type Phase =
+  | title
+  | countdown(ticks_left: Size)
+  | racing
+  | paused(countdown_left: Size?)  // This is none once the race has started.
+  | results                        // The rivals race on behind these, until they're done too.
 
 pub type Command = drop(Side) | choose(Level) | confirm | pause | restart
 
@@ -27,7 +31,7 @@ pub fn App.obey(edit self, command: Command) {
   claim identical(@heat, old @heat)
     or (old @phase is :racing and command is :drop(_) and identical(@heat.race, old @heat.race))
     or (old @phase is :title | :results and command is :confirm)
-    or (old @phase is :paused and command is :restart)
+    or (old @phase is :paused(_) and command is :restart)
 
   // Until the player's race is over, they can always stop the clock.
   claim if command is :pause and (old self).is_running() and old @phase is not :results {
@@ -36,10 +40,12 @@ pub fn App.obey(edit self, command: Command) {
 
   match (@phase, command) {
     (:title | :results, :choose(level)) => @level = level
-    (:title | :results, :confirm) | (:paused, :restart) => @start_heat()
+    (:title | :results, :confirm) | (:paused(_), :restart) => @start_heat()
     (:racing, :drop(side)) => @heat.ask_for_drop(side)
-    (:racing, :pause) => @phase = :paused
-    (:paused, :pause | :confirm) => @phase = :racing
+    (:countdown(left), :pause) => @phase = :paused(left)
+    (:racing, :pause) => @phase = :paused(none)
+    (:paused(some(left)), :pause | :confirm) => @phase = :countdown(left)
+    (:paused(none), :pause | :confirm) => @phase = :racing
     else => {}
   }
 }
@@ -53,7 +59,7 @@ fn App.start_heat(edit self) {
 // Whether time passes.
 pub fn App.is_running(self) -> Bool {
   match @phase {
-    :title | :paused => false
+    :title | :paused(_) => false
     :countdown(_) | :racing => true
     :results => not @heat.race.is_over()
   }
@@ -61,7 +67,7 @@ pub fn App.is_running(self) -> Bool {
 
 pub fn App.tick(edit self) {
   claim if not (old self).is_running() { identical(self, old self) }
-  claim if old @phase is :title | :countdown(_) | :paused { identical(@heat, old @heat) }
+  claim if old @phase is :title | :countdown(_) | :paused(_) { identical(@heat, old @heat) }
   claim if old @phase is :racing { @heat.race.ticks == old @heat.race.ticks + 1 }
 
   if not @is_running() { return }

@@ -44,7 +44,7 @@ pub fn show(edit app: App, has_colors: Bool) {
 
   match app.phase {
     :title => title(app.level)
-    :paused => box("Paused", () => ui.label("Space carry on    R start again    Q quit"))
+    :paused(_) => box("Paused", () => ui.label("Space carry on    R start again    Q quit"))
     :results => box(scoreboard.verdict(app.heat), () => {
       scoreboard.results(app.heat)
       next_race(app.level)

@@ -155,7 +155,7 @@ test "every screen can be drawn at any size" {
   for keys in ["", "\r"] { _ = game.play(keys, 1) }
   for _ in 0..100 { game.app.tick() }
   for keys in ["a", " "] { _ = game.play(keys, 1) }
-  expect game.app.phase is :paused
+  expect game.app.phase is :paused(_)
 }
 
 test "without colors, the boats and the film can still be seen" {
