@@ -9,6 +9,7 @@ import ./pilot { Pilot }
 
 const left = "\x1b[D"
 const right = "\x1b[C"
+const page_down = "\x1b[6~"
 
 type Game { app: App, session: ui.Session, has_colors: Bool = true }
 
@@ -39,6 +40,12 @@ test "the title explains the keys, and lets the level be chosen" {
   expect game.play("2").contains("[2 keen]") and game.play("1").contains("[1 gentle]")
   expect game.play("3").contains("[3 ruthless]")
   expect not game.play("\r").contains("Regatta")
+}
+
+test "on a short screen, Page Down shows the rest of the title" {
+  var game = game_of(App(1), (80, 12))
+  expect not game.screen().contains("Enter race")
+  expect game.play(page_down).contains("Enter race")
 }
 
 test "each steering key spends a drop, and turns the boat its way" {
