@@ -165,6 +165,26 @@ test "every screen can be drawn at any size" {
   expect game.app.phase is :paused(_)
 }
 
+test "every line of every box can be read on a screen of any height" {
+  set_time_limit(120s)
+  var app = App(1)
+  for command in each(List<Command>(), [:confirm, :pause], [:confirm]) { app.obey(command) }
+  while app.phase is :countdown(_) | :racing {
+    app.obey(:drop(:right))
+    app.tick()
+  }
+
+  var tall = game_of(app, (80, 30))
+  whole = tall.screen()
+  lines = whole.lines().filter_map(line => line.split_text("│").get(1))
+  expect lines.any(line => line.contains("Q quit"))
+  for rows in 3..20 {
+    var game = game_of(app, (80, rows)), read = game.screen()
+    for _ in lines { read.add(game.play(page_down)) }
+    for line in lines { expect read.contains(line.trim()) }
+  }
+}
+
 test "without colors, the boats and the film can still be seen" {
   var game = game_of(App(1))
   game.has_colors = false
