@@ -18,6 +18,7 @@ fewer colors, or with NO_COLOR set, it draws in plain characters.
 | 1, 2, 3 | Chooses gentle, keen or ruthless rivals, before a race |
 | Enter | Starts a race |
 | Space, P or Esc | Pauses. While paused, R starts a new race |
+| Page Up, Page Down | Scrolls a box that's too tall for the terminal |
 | Q | Quits |
 
 You're the white boat, and the race goes counterclockwise. Tap left and right in turn to go

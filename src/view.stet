@@ -27,7 +27,10 @@ pub fn show(edit app: App, has_colors: Bool) {
   ui.intercept_keys(event => {
     :key(key, :plain) = event else return false
     if key is :char('q' | 'Q') { ui.quit() }
-    if command_for(key) is some(command) { app.obey(command) }
+
+    // Other keys go on to the open box, which Page Up and Page Down scroll.
+    command = command_for(key) else return false
+    app.obey(command)
     true
   })
 
