@@ -6,7 +6,9 @@ The brief leaves these open. Each has the answer that the game gives today.
 - **Which way does a drop turn the boat?** Toward its own side. A drop on the left lets the cleaner water pull the stern to the right, so the bow swings left.
 - **Does the flow from the tap to the drain carry boats?** No, only soap. Otherwise a boat could get round on an even film.
 - **What if a boat runs out of drops?** There are no refills. It may still glide over the line, but six seconds after its last drop it's out of the race.
-- **How finely do rivals see the film?** In the 16 shades that a full-color terminal of 80 by 24 shows. One that's smaller or has fewer colors shows the player less, and the rivals aren't handicapped to match. They also see the few cells that a boat, the spout, the drain or a sign covers on the screen.
+- **How finely do rivals see the film?** In the 16 shades that a full-color terminal of 80 by 24 shows. One that's smaller or has fewer colors shows the player less, and the rivals aren't handicapped to match, so rule 5 falls short there. With 256 colors the player sees 10 shades, and the faintest soap looks like clean water. In plain characters they see 6. They also see the few cells that a boat, the spout, the drain or a sign covers on the screen.
+- **Should the basin ever come quite clean?** It doesn't. Soap moves in whole units, so where the flow is weakest a faint trace stays for good. After one race, that was five drops' worth, in the faintest shade, on 6% of the water. Each race starts on clean water anyway.
+- **Should Q ask before it ends a race?** It quits at once, though it's next to the steering key A.
 
 ## Rules that must always hold
 1. Soap leaves the water only through the drain, and gets into it only as a boat's drop.
@@ -22,6 +24,7 @@ The brief leaves these open. Each has the answer that the game gives today.
 - Drops are ignored during the countdown and a pause. A pause holds the countdown too.
 - Alt with a letter counts as Esc and then that letter, since a terminal sends both the same way.
 - Lanes are drawn by lot, and the outer ones start slightly ahead.
+- A boat's place on the course is that of its middle. That's what has to cross the line, and its bow or stern may overhang a wall.
 - Going backward takes progress off again.
 - Of two boats that finish in the same twentieth of a second, the one that's farther past the line wins. If they're level to a ten-thousandth of a lap, the order is You, Ruby, Moss, Gold.
 - A wall slows a boat and turns it along the wall. Boats shove each other aside without gaining speed, even those that are finished or out.

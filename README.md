@@ -8,8 +8,9 @@ drops, yours and theirs. A dripping tap and a drain slowly rinse the basin.
     tmp/main            # a new draw of lanes each time
     tmp/main --seed 3   # the same draw each time
 
-It's best in a terminal of at least 80 by 24 with 256 colors, and grows to fill a larger one. With
-fewer colors, or with NO_COLOR set, it draws in plain characters.
+It's best in a full-color terminal of at least 80 by 24, and grows to fill a larger one. With 256
+colors, the film has 10 shades in place of 16. With fewer, or with NO_COLOR set, it draws in plain
+characters.
 
 | Key | What it does |
 |-|-|
@@ -31,7 +32,7 @@ Each of these is followed by where its proof stops.
 
 - **Soap.** All the soap ever dropped is on the water or has been drained. Spreading and the tap's
   flow lose none, and all that counts as drained came from the drain's cells. Which cells those are,
-  and that the basin does clear, are only tested.
+  and that the basin mostly clears, are only tested.
 - **Thrust.** A film that's even under a hull pulls it neither ahead, sideways nor round. In a race,
   a boat is moved only by that pull and by shoves, in the same way whatever its place or status. How
   a pull or a shove becomes motion is only tested, and so is that coasting, walls and shoves add no
@@ -41,9 +42,10 @@ Each of these is followed by where its proof stops.
   water, and none from saturated water. That a drop misses the bow is only tested. So is what it
   does as it spreads, which is less on fouled water overall, but not for every drop (see NOTES.md).
 - **Drops.** Every boat starts with the same number. A release costs that boat one and the others
-  none, lands at its stern, and works just when the boat is racing and has had a quarter of a second
-  to refill. Every drop on the water was paid for, and falls only for the player's key or that
-  rival's own choice. That a key isn't lost is only tested.
+  none, lands at its stern, and works just when the boat is racing, has a drop left and has had a
+  quarter of a second to refill. Every drop on the water was paid for, and falls only for the
+  player's waiting key or that rival's own choice. That a key isn't lost, repeated or taken for the
+  other side is only tested.
 - **Rivals.** In every tick, they're shown the film of the race's own water, and the boats, as they
   were before anyone's drop. Their code isn't handed the water itself. That the screen draws the
   same film, and that they choose good routes from it, are only tested.
@@ -53,12 +55,12 @@ Each of these is followed by where its proof stops.
   place from its position, and that boats start behind the line, are only tested.
 - **Standings.** They list each boat once: finishers by their time, and in the same tick by how far
   they're past the line, and then the rest by their progress.
-- **Staying afloat.** A boat on the water is still on it after a step of up to three cells each way,
-  or after a shove between boats that are at least a tenth of a cell apart. That boats start on the
-  water and never go that fast, and shoves between closer boats, are only tested.
+- **Staying afloat.** A boat whose middle is on the water stays so after a step of up to three cells
+  each way, or after a shove between boats that are at least a tenth of a cell apart. That boats
+  start on the water and never go that fast, and shoves between closer boats, are only tested.
 - **Waiting.** The game is at its results just when the player is finished or out. The race stands
-  still during the title, the countdown and a pause. That the rivals all come to an end is only
-  tested.
+  still during the title, the countdown and a pause. The player can always pause the countdown or
+  their race. That it carries on afterward, and that the rivals all come to an end, are only tested.
 
 ## What else is only tested
 That races can be won, the levels, the draw of lanes, and the screen and its keys.
