@@ -1,7 +1,9 @@
 // These tests run the real main on a fake terminal. Time is simulated, so waiting takes no time.
 import sockets { FakeSignals }
 import system { FakeEnv, FakeLog, FakeStdin, FakeStdout }
+import tasks
 import unix { FakeTerminal }
+import extra/tui { Frame }
 
 with Env = FakeEnv.new(),
   Log = FakeLog.new(),
@@ -60,4 +62,70 @@ test "the same seed draws the same lanes" {
   run_as_written()  // If the q were lost, the program would rightly keep running.
   expect drawn_with_seed("3") == drawn_with_seed("3")
   expect drawn_with_seed("3") != drawn_with_seed("4")
+}
+
+// Starts the program with `--seed 3`, and with just these variables in its environment.
+fn set_up(variables: [(Text, Text)]) {
+  run_as_written()  // If a key were lost, the program would rightly keep running.
+  Env.arguments = ["--seed", "3"]
+  for (name, value) in variables { Env.vars[name] = value }
+}
+
+// Runs main, and returns what the terminal shows at each of these times. Ctrl-C then ends it.
+fn screens_at(times: [Duration]) -> List<Frame> {
+  Stdin.after(times[times.size - 1] + 10ms, "\x03")
+  (screens, status) = tasks.all(() => watch(times), () => main())
+  expect status == 130
+  screens
+}
+
+fn watch(times: [Duration]) -> List<Frame> {
+  var pane = tui.Pane.new(80, 24, 0), screens = List<Frame>(), shown = 0
+  start = Clock.monotonic()
+  for time in times {
+    _ = tasks.sleep(start + time - Clock.monotonic())
+    _ = pane.push(Stdout.out[shown..])
+    shown = Stdout.out.size
+    screens.push(pane.frame(0))
+  }
+
+  screens
+}
+
+const full_color: List<(Text, Text)> = [("TERM", "xterm-256color"), ("COLORTERM", "truecolor")]
+const of_256_colors: List<(Text, Text)> = [("TERM", "xterm-256color")]
+const of_16_colors: List<(Text, Text)> = [("TERM", "xterm")]
+const no_color: List<(Text, Text)> = full_color + [("NO_COLOR", "1")]
+
+fn basin_text(screen: Frame) -> Text { screen.text().lines()[1..22].join("\n") }
+
+test "a terminal without colors gets the film in six marks, and the faintest soap shows" {
+  set_time_limit(120s)
+  set_up(each(no_color, of_16_colors))
+  Stdin.after(1s, "\r")
+  [title, racing] = screens_at([500ms, 14025ms]) else panic("a screen is missing")
+  expect title.text().contains("clean  ..::░░░▒▒▒▒▓▓▓▓ soapy")
+
+  drawn = basin_text(racing)
+  expect racing.text().contains("0:10.00") and not drawn.contains("▀")
+  expect drawn.count("#") > 100 and drawn.count("░") > 10
+  expect drawn.count(" .") > 5 and drawn.count(". ") > 5
+}
+
+test "a terminal of 256 colors or more gets the picture in color" {
+  set_time_limit(120s)
+  set_up(each(of_256_colors, full_color))
+  Stdin.after(1s, "\r")
+  racing = screens_at([14025ms])[0]
+  drawn = basin_text(racing)
+  expect racing.text().contains("0:10.00") and drawn.count("▀") > 100
+  for mark in ["#", ".", ":", "░", "▒", "▓"] { expect not drawn.contains(mark) }
+}
+
+test "a seed gives the same race with 256 colors as in full color" {
+  set_time_limit(120s)
+  set_up(each(of_256_colors, full_color))
+  Stdin.after(1s, "3\r")
+  text = screens_at([34075ms])[0].text()
+  for shown in ["0:30.05", "Ruby  54", "Moss  66", "Gold  77"] { expect text.contains(shown) }
 }

@@ -21,6 +21,9 @@ pub table film_mark(shade: Shade) -> Str {
   12..=15 => "▓"
 }
 
+// Visible soap never looks like clean water.
+claim every shade: Shade { (film_mark(shade) == film_mark(0)) == (shade == 0) }
+
 pub fn draw(edit frame: Frame, heat: Heat) {
   view = Viewport(frame.columns, frame.rows)
   seen = heat.film()
