@@ -1,4 +1,5 @@
 // The state of the game, and what the player can do to it. This knows nothing about the screen.
+import ./film { Look }
 import ./heat { Heat }
 import ./hull { Side }
 import ./pilot { Level }
@@ -24,7 +25,9 @@ pub type App {
   // The player is never left to watch: the results are up just when their boat is finished or out.
   claim (@phase is :results) == (@heat.race.boats[heat.player].status is not :racing)
 
-pub fn App.new(seed: Int) -> App { App { heat: Heat(seed, :gentle), seed } }
+pub fn App.new(seed: Int, look: Look = :full_color) -> App {
+  App { heat: Heat(seed, :gentle, look), seed }
+}
 
 pub fn App.obey(edit self, command: Command) {
   // Only a drop in mid-race, or a new race, touches the heat.
@@ -51,7 +54,7 @@ pub fn App.obey(edit self, command: Command) {
 }
 
 fn App.start_heat(edit self) {
-  @heat = Heat(@seed, @level)
+  @heat = Heat(@seed, @level, @heat.look)
   @seed += 1
   @phase = :countdown(countdown_ticks)
 }

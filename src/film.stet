@@ -6,6 +6,9 @@ import ./water { Water }
 pub const thickest = 15
 pub type Shade = Int where 0 <= it <= thickest
 
+// How the film is drawn on the player's terminal.
+pub type Look = full_color | color_256 | plain
+
 pub type Film { shades: List<Shade> } where shades.size == basin.cell_count
 
 pub fn Film.new(surface: Water) -> Film {

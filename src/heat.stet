@@ -1,6 +1,6 @@
 // One race between the player and three rivals.
 import random
-import ./film { Film }
+import ./film { Film, Look }
 import ./hull { Side }
 import ./pilot { Level, Pilot, Temper }
 import ./race { Boat, Entry, Race }
@@ -18,6 +18,7 @@ pub table name_of(entry: Entry) -> Str {
 
 pub type Heat {
   pub readonly race: Race,
+  pub readonly look: Look,
   pilots: List<(Entry, Pilot)>,
   // A key that found the dropper full. It falls in the next tick, whatever is pressed after it.
   falling: Side? = none,
@@ -28,7 +29,7 @@ pub type Heat {
   claim @pilots.size == 3 and every at in 0..3 { @pilots[at].0 == at + 1 }
 
 // The seed draws the lanes, and varies the rivals' timing.
-pub fn Heat.new(seed: Int, level: Level) -> Heat {
+pub fn Heat.new(seed: Int, level: Level, look: Look = :full_color) -> Heat {
   claim every boat in result.race.boats {
     boat.drops_left == race.drops_per_boat and boat.status is :racing
   }
@@ -37,7 +38,7 @@ pub fn Heat.new(seed: Int, level: Level) -> Heat {
   rng.shuffle(edit lanes)
   pilots =
     rivals.map(((entry, temper)) => (entry, Pilot(temper, level, random.stream(seed, entry))))
-  Heat { race: Race(lanes), pilots }
+  Heat { race: Race(lanes), look, pilots }
 }
 
 // What the screen shows of the water, and what the rivals steer by.

@@ -21,15 +21,12 @@ const time_to_stop = 5s
 
 // Takes over the terminal, runs the view until it ends, and then puts the terminal back.
 fn run_on_screen(edit app: App) -> ui.Ending {
-  has_colors = terminal.palette(:output) is :ansi256 | :true_color
   (ending, received) = terminal.full_screen(time_to_stop, screen => with ScreenIo = screen.io() {
     ui.run(
       edit app,
       // With Alt keys, an Esc and a quick steering key would be read as one key, and not pause.
       ui.Options { uses_mouse: false, uses_alt: false },
-      (edit draft, edit provider) => with ui.View = edit provider {
-        view.show(edit draft, has_colors)
-      },
+      (edit draft, edit provider) => with ui.View = edit provider { view.show(edit draft) },
     )
   })
 
@@ -40,7 +37,7 @@ fn run_on_screen(edit app: App) -> ui.Ending {
 
 fn main() -> u8 {
   options = cli.read<Options>("regatta") catch e { return cli.report(e) }
-  var app = App(options.seed else Random.below(1 << 32))
+  var app = App(options.seed else Random.below(1 << 32), view.look_for(terminal.palette(:output)))
   ending = run_on_screen(edit app) catch e {
     return io.report(1, "regatta: can't use the terminal: {e}")
   }

@@ -3,7 +3,7 @@ import extra/term_ui as ui
 import extra/tui { Run, Style }
 import ./app { App }
 import ./basin
-import ./film
+import ./film { Look }
 import ./heat { Heat, name_of, player }
 import ./picture
 import ./race { Boat, Entry }
@@ -56,16 +56,16 @@ pub fn order_line(heat: Heat) {
 }
 
 // The keys, and what the shades of the film mean.
-pub fn key_line(has_colors: Bool) {
+pub fn key_line(look: Look) {
   var runs: List<Run> = [
     Run { text: " ← → or A D drop   Space pause   Q quit     clean ", style: muted },
   ]
   for shade in 0..=film.thickest {
     runs.push(
-      if has_colors {
-        Run { text: " ", style: Style { background: picture.film_color(shade) } }
-      } else {
+      if look is :plain {
         Run { text: sketch.film_mark(shade) }
+      } else {
+        Run { text: " ", style: Style { background: picture.film_color(shade) } }
       }
     )
   }

@@ -1,14 +1,22 @@
 // What the screen shows, and what each key does.
+import colors { ColorSupport }
 import vectors { vec2 }
 import extra/term_ui as ui
 import extra/tui { Frame, Key, Style }
 import ./app { App, Command }
+import ./film { Look }
 import ./picture
 import ./pilot { Level }
 import ./race
 import ./scoreboard
 import ./sketch
 import ./viewport { Viewport }
+
+pub table look_for(palette: ColorSupport) -> Look {
+  :true_color                    => :full_color
+  :ansi256                       => :color_256
+  :ansi16 or :no_color or :plain => :plain
+}
 
 table command_for(key: Key) -> Command? {
   :left or :char('a' | 'A')         => :drop(:left)
@@ -23,7 +31,7 @@ table command_for(key: Key) -> Command? {
 }
 
 // This runs again after every key or timer, so it changes the state only inside a handler.
-pub fn show(edit app: App, has_colors: Bool) {
+pub fn show(edit app: App) {
   ui.intercept_keys(event => {
     :key(key, :plain) = event else return false
     if key is :char('q' | 'Q') { ui.quit() }
@@ -38,12 +46,16 @@ pub fn show(edit app: App, has_colors: Bool) {
 
   scoreboard.top_line(app.heat)
   ui.canvas((edit frame) => {
-    if has_colors { picture.draw(edit frame, app.heat) } else { sketch.draw(edit frame, app.heat) }
+    match app.heat.look {
+      :full_color | :color_256 => picture.draw(edit frame, app.heat)
+      :plain => sketch.draw(edit frame, app.heat)
+    }
+
     put_signs(edit frame, app)
   })
 
   scoreboard.order_line(app.heat)
-  scoreboard.key_line(has_colors)
+  scoreboard.key_line(app.heat.look)
 
   match app.phase {
     :title => title(app.level)

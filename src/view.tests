@@ -11,14 +11,14 @@ const left = "\x1b[D"
 const right = "\x1b[C"
 const page_down = "\x1b[6~"
 
-type Game { app: App, session: ui.Session, has_colors: Bool = true }
+type Game { app: App, session: ui.Session }
 
 fn game_of(take app: App, size: (Int, Int) = (80, 24)) -> Game {
   Game { app, session: ui.Session.new(size) }
 }
 
 fn Game.frame(edit self) -> Frame {
-  @session.render((edit provider) => with ui.View = edit provider { show(edit @app, @has_colors) })
+  @session.render((edit provider) => with ui.View = edit provider { show(edit @app) })
 }
 
 fn Game.screen(edit self) -> Text { @frame().text() }
@@ -157,8 +157,8 @@ test "a player who dawdles is told each lap, and that the rivals came first" {
 }
 
 test "every screen can be drawn at any size" {
-  var game = game_of(App(1), each((1, 1), (0, 0), (7, 4), (40, 12), (300, 5), (10, 90), (250, 70)))
-  game.has_colors = each(true, false)
+  size = each((1, 1), (0, 0), (7, 4), (40, 12), (300, 5), (10, 90), (250, 70))
+  var game = game_of(App(1, each(Look.all)), size)
   for keys in ["", "\r"] { _ = game.play(keys, 1) }
   for _ in 0..100 { game.app.tick() }
   for keys in ["a", " "] { _ = game.play(keys, 1) }
@@ -186,8 +186,7 @@ test "every line of every box can be read on a screen of any height" {
 }
 
 test "without colors, the boats and the film can still be seen" {
-  var game = game_of(App(1))
-  game.has_colors = false
+  var game = game_of(App(1, :plain))
   start = game.play("\r")
   for boat in ["Y →", "R →", "M →", "G →"] { expect start.contains(boat) }
 
@@ -240,8 +239,7 @@ test "a screen of 80 by 24 shows each open cell in its own color for the shade t
 
 test "without colors, the marks follow the shades that rivals see" {
   set_time_limit(120s)
-  var game = game_of(App(1))
-  game.has_colors = false
+  var game = game_of(App(1, :plain))
   game.app.obey(:confirm)
   for _ in 0..900 { game.app.tick() }
 
