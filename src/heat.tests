@@ -1,5 +1,10 @@
+import vectors { vec2 }
+import extra/tui
 import ./basin
+import ./hull { Hull }
+import ./picture
 import ./scoreboard
+import ./sketch
 import ./water { Water }
 
 // Runs a whole heat in which a pilot presses the player's keys.
@@ -173,4 +178,57 @@ test "the seed alone draws the lanes, and the player can draw any of them" {
   }
 
   expect own_lanes.size == race.boat_count
+}
+
+// A heat on water that's clean but for a patch of one shade, on the lower straight.
+fn with_patch(shade: film.Shade, look: Look) -> Heat {
+  soap = basin.centers.map(point => {
+    is_in_patch = 38.0 < point.x < 41.0 and 25.0 < point.y < 33.0
+    if is_in_patch { film.soap_for(shade) } else { 0 }
+  })
+
+  Heat { ..Heat(3, :ruthless, look), race: race.race_on(water.water_of(soap)) }
+}
+
+fn next_drop(take rival: Pilot, seen: Film, boats: [Boat; race.boat_count], entry: Entry) -> Side {
+  loop {
+    if rival.decide(seen, boats, entry) is some(side) { return side }
+  }
+}
+
+// The side of each rival's next drop, from many places and headings on the way to the patch.
+fn choices(heat: Heat) -> List<Side> {
+  var sides = List<Side>(), boats = copy heat.race.boats
+  seen = heat.film()
+  for (entry, rival) in heat.pilots {
+    for at in 0..400 {
+      position = vec2(24.0 + 2.0 * F64(at % 5), 27.0 + F64(at / 5 % 8))
+      boats[entry].hull = Hull { position, heading: F64(at / 40 - 5) / 10.0 }
+      sides.push(next_drop(rival, seen, boats, entry))
+    }
+  }
+
+  sides
+}
+
+fn drawn(heat: Heat) -> List<List<tui.Run>> {
+  var frame = tui.Frame.new((80, 21))
+  if heat.look is :plain { sketch.draw(edit frame, heat) } else { picture.draw(edit frame, heat) }
+  frame.runs()
+}
+
+test "in plain characters, patches of shades 8 and 11 are alike to the player and the rivals" {
+  set_time_limit(120s)
+  (thinner, thicker) = (with_patch(8, :plain), with_patch(11, :plain))
+  expect choices(thinner) == choices(thicker)
+  expect choices(thinner) != choices(with_patch(0, :plain))
+  expect drawn(thinner) == drawn(thicker)
+  expect drawn(thinner).any(runs => runs.any(run => run.text.contains("▒▒▒")))
+}
+
+test "in color, patches of shades 8 and 11 differ to the player and the rivals" {
+  set_time_limit(120s)
+  look = each(Look.full_color, Look.color_256)
+  expect choices(with_patch(8, look)) != choices(with_patch(11, look))
+  expect drawn(with_patch(8, look)) != drawn(with_patch(11, look))
 }

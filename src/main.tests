@@ -3,7 +3,7 @@ import sockets { FakeSignals }
 import system { FakeEnv, FakeLog, FakeStdin, FakeStdout }
 import tasks
 import unix { FakeTerminal }
-import extra/tui { Frame }
+import extra/tui { Color, Frame, Run, Style }
 
 with Env = FakeEnv.new(),
   Log = FakeLog.new(),
@@ -128,4 +128,36 @@ test "a seed gives the same race with 256 colors as in full color" {
   Stdin.after(1s, "3\r")
   text = screens_at([34075ms])[0].text()
   for shown in ["0:30.05", "Ruby  54", "Moss  66", "Gold  77"] { expect text.contains(shown) }
+}
+
+// Each character of a row, with its style.
+fn characters(runs: [Run]) -> List<(Char, Style)> {
+  runs.flat_map(run => run.text.char_list().map(mark => (mark, run.style)))
+}
+
+// The colors between "clean" and "soapy" on the bottom line.
+fn key_colors(screen: Frame) -> List<Color> {
+  characters(screen.runs()[23]).map(((_, style)) => style.background).filter(it => it is not :usual)
+}
+
+// The red, green and blue of one of the 256 colors, as xterm shows them.
+fn rgb_of(color: Color) -> (Int, Int, Int) {
+  :numbered(number) = color else panic("{color} isn't one of the 256")
+  (at, levels) = (Int(number) - 16, [0, 95, 135, 175, 215, 255])
+  if at < 216 { return (levels[at / 36], levels[at / 6 % 6], levels[at % 6]) }
+  grey = 8 + 10 * (at - 216)
+  (grey, grey, grey)
+}
+
+test "with 256 colors, the key lightens in 16 steps from dark blue to pink" {
+  set_up(of_256_colors)
+  key = key_colors(screens_at([500ms])[0])
+  expect key.size == 16 and Set.of(key).size == 16
+
+  levels = key.map(color => rgb_of(color))
+  expect levels.map(((red, green, blue)) => 30 * red + 59 * green + 11 * blue).is_sorted()
+  expect levels[0] is (0, 0, 95 | 135) and levels[15] is (255, 135 | 175, 175 | 215)
+
+  // None is green or grey.
+  for (_, green, blue) in levels { expect green < blue }
 }

@@ -189,3 +189,10 @@ test "however they're steered, boats stay afloat and never jump" (orders: List<(
     }
   }
 }
+
+// A race on water that's soaped already, at the first boat's expense.
+pub fn race_on(take surface: Water) -> Race {
+  var boats = copy Race([0, 1, 2, 3]).boats
+  boats[0].drops_left -= surface.drops
+  Race { surface, boats }
+}

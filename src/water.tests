@@ -83,3 +83,10 @@ test "a fouled basin clears slowly, from the tap and along the outer lane" {
   for _ in 0..6000 { water.tick() }
   expect water.soap.sum() < before / 10
 }
+
+// Water with this much soap in each cell. The drain has had the rest of the last drop.
+pub fn water_of(take soap: List<Size>) -> Water {
+  drops = soap.sum().ceil_div(soap_per_drop)
+  drained = drops * soap_per_drop - soap.sum()
+  Water { soap, drops, drained }
+}
