@@ -1,3 +1,4 @@
+import colors { ColorSupport }
 import vectors { vec2 }
 import extra/tui
 import ./basin
@@ -5,6 +6,7 @@ import ./hull { Hull }
 import ./picture
 import ./scoreboard
 import ./sketch
+import ./view
 import ./water { Water }
 
 // Runs a whole heat in which a pilot presses the player's keys.
@@ -231,4 +233,19 @@ test "in color, patches of shades 8 and 11 differ to the player and the rivals" 
   look = each(Look.full_color, Look.color_256)
   expect choices(with_patch(8, look)) != choices(with_patch(11, look))
   expect drawn(with_patch(8, look)) != drawn(with_patch(11, look))
+}
+
+test "on any terminal, two shades are alike to the rivals just when they're drawn alike" {
+  set_time_limit(120s)
+  palette = each(ColorSupport.all)
+  heats = List.filled_by(16, shade => with_patch(shade, view.look_for(palette)))
+
+  // This is what reaches the terminal, once each color has become the nearest that it has.
+  sent = heats.map(heat => drawn(heat).map(runs => tui.format_runs(runs, palette)))
+  for thicker in 0..16 {
+    for thinner in 0..thicker {
+      is_alike_to_rivals = heats[thinner].film() == heats[thicker].film()
+      expect is_alike_to_rivals == (sent[thinner] == sent[thicker])
+    }
+  }
 }
