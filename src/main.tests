@@ -4,6 +4,8 @@ import system { FakeEnv, FakeLog, FakeStdin, FakeStdout }
 import tasks
 import unix { FakeTerminal }
 import extra/tui { Color, Frame, Run, Style }
+import ./basin
+import ./picture
 
 with Env = FakeEnv.new(),
   Log = FakeLog.new(),
@@ -140,24 +142,35 @@ fn key_colors(screen: Frame) -> List<Color> {
   characters(screen.runs()[23]).map(((_, style)) => style.background).filter(it => it is not :usual)
 }
 
-// The red, green and blue of one of the 256 colors, as xterm shows them.
-fn rgb_of(color: Color) -> (Int, Int, Int) {
-  :numbered(number) = color else panic("{color} isn't one of the 256")
-  (at, levels) = (Int(number) - 16, [0, 95, 135, 175, 215, 255])
-  if at < 216 { return (levels[at / 36], levels[at / 6 % 6], levels[at % 6]) }
-  grey = 8 + 10 * (at - 216)
-  (grey, grey, grey)
-}
-
 test "with 256 colors, the key lightens in 16 steps from dark blue to pink" {
   set_up(of_256_colors)
   key = key_colors(screens_at([500ms])[0])
   expect key.size == 16 and Set.of(key).size == 16
 
-  levels = key.map(color => rgb_of(color))
+  levels = key.map(color => picture.rgb_of(color))
   expect levels.map(((red, green, blue)) => 30 * red + 59 * green + 11 * blue).is_sorted()
   expect levels[0] is (0, 0, 95 | 135) and levels[15] is (255, 135 | 175, 175 | 215)
 
   // None is green or grey.
   for (_, green, blue) in levels { expect green < blue }
+}
+
+test "with 256 colors, open water has the key's color for the shade that the rivals see" {
+  set_time_limit(120s)
+  set_up(of_256_colors)
+  Stdin.after(1s, "\r")
+  screens = screens_at([500ms, 14025ms])
+  (key, pixels) = (key_colors(screens[0]), view.pixels_of(screens[1]))
+  expect key_colors(screens[1]) == key
+
+  var same_race = App(3, :color_256)
+  same_race.obey(:confirm)
+  while same_race.heat.race.ticks < 200 { same_race.tick() }
+  seen = same_race.heat.film()
+  open = basin.centers.filter(point => not view.may_be_covered(same_race, point))
+  expect Set.of(open.map(point => seen.shade_at(point))).size >= 10
+  for point in open {
+    color = pixels[point.y.to_int_clamped() + 3][point.x.to_int_clamped()]
+    expect color == key[seen.shade_at(point)]
+  }
 }

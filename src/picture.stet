@@ -3,7 +3,7 @@ import vectors { vec2, vec3 }
 import extra/tui { Color, Frame, Style }
 import ./basin { Point }
 import ./current
-import ./film { Film }
+import ./film { Film, Look }
 import ./heat { Heat }
 import ./hull { Hull }
 import ./race { Boat, Entry }
@@ -31,6 +31,27 @@ const film_paints: [Paint; 6] = [
   vec3(236.0, 184.0, 204.0),
 ]
 
+// With 256 colors, the nearest to those would run some shades together. So each shade has its own
+// paint there, which is exactly one of the 256, and is again lighter than the last.
+const film_paints_256: [Paint; film.thickest + 1] = [
+  vec3(0.0, 0.0, 95.0),
+  vec3(0.0, 0.0, 135.0),
+  vec3(0.0, 0.0, 175.0),
+  vec3(0.0, 0.0, 215.0),
+  vec3(0.0, 95.0, 175.0),
+  vec3(0.0, 95.0, 215.0),
+  vec3(95.0, 95.0, 215.0),
+  vec3(135.0, 95.0, 215.0),
+  vec3(175.0, 95.0, 215.0),
+  vec3(175.0, 95.0, 255.0),
+  vec3(175.0, 135.0, 215.0),
+  vec3(215.0, 135.0, 215.0),
+  vec3(215.0, 135.0, 255.0),
+  vec3(255.0, 135.0, 255.0),
+  vec3(215.0, 175.0, 255.0),
+  vec3(255.0, 175.0, 215.0),
+]
+
 const boat_paints: [Paint; race.boat_count] = [
   white,
   vec3(255.0, 84.0, 60.0),
@@ -40,7 +61,7 @@ const boat_paints: [Paint; race.boat_count] = [
 
 pub fn boat_color(entry: Entry) -> Color { color_of(boat_paints[entry]) }
 
-pub fn film_color(shade: film.Shade) -> Color { color_of(film_paint(shade)) }
+pub fn film_color(shade: film.Shade, look: Look) -> Color { color_of(film_paint(shade, look)) }
 
 pub fn draw(edit frame: Frame, heat: Heat) {
   view = Viewport(frame.columns, frame.rows)
@@ -85,7 +106,7 @@ fn is_spout(point: Point) -> Bool {
 }
 
 fn water_paint(heat: Heat, seen: Film, point: Point) -> Paint {
-  var paint = film_paint(seen.blended_shade_at(point))
+  var paint = film_paint(seen.blended_shade_at(point), heat.look)
 
   // The drain, the ripple from the last drip, and the checkered line.
   from_drain = (point - current.drain).length()
@@ -106,7 +127,9 @@ fn water_paint(heat: Heat, seen: Film, point: Point) -> Paint {
   paint
 }
 
-fn film_paint(shade: film.Shade) -> Paint {
+fn film_paint(shade: film.Shade, look: Look) -> Paint {
+  if look is :color_256 { return film_paints_256[shade] }
+
   step = film.thickest / (film_paints.size - 1)
   below = min(shade / step, film_paints.size - 2)
   film_paints[below].mix(film_paints[below + 1], F64(shade - below * step) / F64(step))

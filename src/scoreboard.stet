@@ -65,7 +65,7 @@ pub fn key_line(look: Look) {
       if look is :plain {
         Run { text: sketch.film_mark(shade) }
       } else {
-        Run { text: " ", style: Style { background: picture.film_color(shade) } }
+        Run { text: " ", style: Style { background: picture.film_color(shade, look) } }
       }
     )
   }
