@@ -1,15 +1,14 @@
 # Notes
 
 ## Open questions
-The brief leaves this open. It has the answer that the game gives today.
-- **How finely do rivals see the film?** In the 16 shades that a full-color terminal of 80 by 24 shows. One that's smaller or has fewer colors shows the player less, and the rivals aren't handicapped to match, so rule 5 falls short there. With 256 colors the player sees 10 shades, and the faintest soap looks like clean water. In plain characters they see 6. They also see the few cells that a boat, the spout, the drain or a sign covers on the screen.
+None.
 
 ## Rules that must always hold
 1. Soap leaves the water only through the drain, and gets into it only as a boat's drop.
 2. Only a difference in soap around my hull pulls my boat. An even film gives no thrust, however thick it is.
 3. As it lands, a drop never pushes harder on soapy water than on clean water. Over their whole lives, drops do less on fouled water overall, though not each one.
 4. Every boat starts with the same number of drops, and pays one for each that it releases.
-5. Rivals know no more about the water than the film that I can see.
+5. Rivals know no more about the water than the film that I can see. With any number of colors, two shades of film that are drawn alike are alike to the rivals, and visible soap never looks like clean water. README.md gives the limits.
 6. Nobody finishes without going three times round the basin, and whoever finishes earlier places higher.
 7. No boat leaves the water, and I can't be left waiting for a race that never ends.
 8. No number of presses of Q and the steering keys quits a race that I'm still in.
@@ -24,6 +23,8 @@ The brief leaves this open. It has the answer that the game gives today.
 - In the countdown or the race, Q stops the clock as a pause does, and asks "Quit this race?". Y quits, with exit status 0. N, Space, P, Esc or Enter carries on from the same moment. Q again, R and the steering keys do nothing there, and Y and N do nothing elsewhere.
 - At the title, in an ordinary pause and at the results, Q quits at once. Ctrl-C does so everywhere.
 - Alt with a letter counts as Esc and then that letter, since a terminal sends both the same way.
+- With 256 colors, the film's 16 shades are 16 different colors, each lighter than the last, from dark blue to pink, with no green or grey. All four boats stand out on each, and the key shows the same colors.
+- In plain characters, the shades that share a mark all count as the middle one, both to the rivals and where a character blends cells. The warning of thick soap comes at the same soap on every terminal.
 - Lanes are drawn by lot, and the outer ones start slightly ahead.
 - A boat's place on the course is that of its middle. That's what has to cross the line, and its bow or stern may overhang a wall.
 - Going backward takes progress off again.

@@ -9,8 +9,12 @@ drops, yours and theirs. A dripping tap and a drain slowly rinse the basin.
     tmp/main --seed 3   # the same draw each time
 
 It's best in a full-color terminal of at least 80 by 24, and grows to fill a larger one. With 256
-colors, the film has 10 shades in place of 16. With fewer, or with NO_COLOR set, it draws in plain
-characters.
+colors, the film has the same 16 shades, and a seed gives the same race. With fewer, or with
+NO_COLOR set, it's drawn in six plain marks. The rivals then know only which mark each cell has, so
+a seed may give another race than in color.
+
+Rivals do still see the film under boats, signs and fittings. They also see each cell where a small
+terminal, or one plain character, blends several.
 
 | Key | What it does |
 |-|-|
@@ -47,8 +51,10 @@ Each of these is followed by where its proof stops.
   player's waiting key or that rival's own choice. That a key isn't lost, repeated or taken for the
   other side is only tested.
 - **Rivals.** In every tick, they're shown the film of the race's own water, and the boats, as they
-  were before anyone's drop. Their code isn't handed the water itself. That the screen draws the
-  same film, and that they choose good routes from it, are only tested.
+  were before anyone's drop. Their code isn't handed the water itself. In plain characters, two
+  shades are alike to them just when they have the same mark, and only the cleanest shade has clean
+  water's mark. That each terminal gets the right picture, that the screen draws the same film,
+  that its 16 colors differ, and that rivals choose good routes from it, are only tested.
 - **Finishing.** A boat is finished just when it has three laps of progress, and is timed in that
   tick. It's out just when it's short of that six seconds after its last drop. Neither result
   changes later. Progress follows the boat's place on the lap, forward or back. Working out that

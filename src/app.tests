@@ -76,3 +76,6 @@ test "the chosen level reaches the race, and each race has a new draw" {
   app.obey(:restart)
   expect races_like(edit app, Heat(2, level))
 }
+
+// A race that's under way in the given heat.
+pub fn racing_in(take under_way: Heat) -> App { App { heat: under_way, phase: :racing, seed: 0 } }

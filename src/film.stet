@@ -17,6 +17,26 @@ pub fn Film.new(surface: Water) -> Film {
   Film { shades: surface.soap.map(soap => shade_of(soap)) }
 }
 
+// This film, with nothing left in it that can't be seen in the given look.
+pub fn Film.shown_in(self, look: Look) -> Film {
+  claim every cell in 0..basin.cell_count {
+    result.shades[cell] == shown_shade(look, @shades[cell])
+  }
+
+  Film { shades: @shades.map(shade => shown_shade(look, shade)) }
+}
+
+// Plain characters have six marks, so the shades that share one all count as the middle one.
+pub table shown_shade(look: Look, shade: Shade) -> Shade {
+  :full_color or :color_256 | _       => shade
+  :plain                    | 0       => 0
+  :plain                    | 1..=2   => 1
+  :plain                    | 3..=4   => 3
+  :plain                    | 5..=7   => 6
+  :plain                    | 8..=11  => 9
+  :plain                    | 12..=15 => 13
+}
+
 pub fn Film.shade_at(self, point: Point) -> Shade { @shades[basin.cell_at(point)] }
 
 // The shade between the middles of cells, which smooths the film on a large screen.

@@ -42,7 +42,7 @@ pub fn Heat.new(seed: Int, level: Level, look: Look = :full_color) -> Heat {
 }
 
 // What the screen shows of the water, and what the rivals steer by.
-pub fn Heat.film(self) -> Film { Film(@race.surface) }
+pub fn Heat.film(self) -> Film { Film(@race.surface).shown_in(@look) }
 
 pub fn Heat.own_boat(self) -> Boat { @race.boats[player] }
 
@@ -55,7 +55,8 @@ pub fn Heat.tick(edit self) {
   // Every rival is asked, and is shown the film and the boats that were on the screen.
   claim Pilot.decide.calls.size == 3
   claim before Pilot.decide(_, seen, boats, _) {
-    seen == Film((old self).race.surface) and identical(boats, (old self).race.boats)
+    seen == Film((old self).race.surface).shown_in((old self).look)
+      and identical(boats, (old self).race.boats)
   }
 
   // A drop falls only for the player's key, or for the choice of that boat's pilot.

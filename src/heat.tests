@@ -1,6 +1,7 @@
 import colors { ColorSupport }
 import vectors { vec2 }
 import extra/tui
+import ./app
 import ./basin
 import ./hull { Hull }
 import ./picture
@@ -10,8 +11,9 @@ import ./view
 import ./water { Water }
 
 // Runs a whole heat in which a pilot presses the player's keys.
-fn raced(seed: Int, level: Level, own_level: Level) -> Heat {
-  var heat = Heat(seed, level), stand_in = Pilot(:spoiler, own_level, random.new(seed + 1000))
+fn raced(seed: Int, level: Level, own_level: Level, look: Look = :full_color) -> Heat {
+  var heat = Heat(seed, level, look)
+  var stand_in = Pilot(:spoiler, own_level, random.new(seed + 1000))
   while not heat.race.is_over() {
     if stand_in.decide(heat.film(), heat.race.boats, player) is some(side) {
       heat.ask_for_drop(side)
@@ -30,10 +32,11 @@ fn raced(seed: Int, level: Level, own_level: Level) -> Heat {
 
 test "at every level, heats come to an end and nearly every boat finishes" {
   set_time_limit(120s)
-  level = each(Level.all)
+  (level, look) = (each(Level.all), each(Look.full_color, Look.plain))
   var finishers = 0
   for seed in 0..5 {
-    finishers += raced(seed, level, level).race.boats.count(boat => boat.status is :finished(_))
+    finishers += raced(seed, level, level, look).race.boats
+      .count(boat => boat.status is :finished(_))
   }
 
   expect finishers >= 17
@@ -76,7 +79,7 @@ test "rivals get past a player who never moves" {
 // Runs a heat's pilots by hand, with the player idle. They're shown a clean basin if they're blind.
 fn raced_by_hand(take heat: Heat, ticks: Int, is_blind: Bool) -> [Boat; race.boat_count] {
   for _ in 0..ticks {
-    seen = Film(if is_blind { Water.new() } else { heat.race.surface })
+    seen = Film(if is_blind { Water.new() } else { heat.race.surface }).shown_in(heat.look)
     boats = heat.race.boats
     for edit rival in heat.pilots {
       if rival.1.decide(seen, boats, rival.0) is some(side) { heat.race.release(rival.0, side) }
@@ -90,7 +93,7 @@ fn raced_by_hand(take heat: Heat, ticks: Int, is_blind: Bool) -> [Boat; race.boa
 
 test "rivals race by the visible film alone, and would race differently without it" {
   set_time_limit(120s)
-  start = Heat(1, each(Level.all))
+  start = Heat(1, each(Level.all), each(Look.full_color, Look.plain))
   var heat = copy start
   for _ in 0..600 { heat.tick() }
   expect heat.race.boats == raced_by_hand(start, 600, is_blind: false)
@@ -182,14 +185,14 @@ test "the seed alone draws the lanes, and the player can draw any of them" {
   expect own_lanes.size == race.boat_count
 }
 
-// A heat on water that's clean but for a patch of one shade, on the lower straight.
+// A heat on water that's clean but for a patch of one shade, just ahead of the player.
 fn with_patch(shade: film.Shade, look: Look) -> Heat {
   soap = basin.centers.map(point => {
     is_in_patch = 38.0 < point.x < 41.0 and 25.0 < point.y < 33.0
     if is_in_patch { film.soap_for(shade) } else { 0 }
   })
 
-  Heat { ..Heat(3, :ruthless, look), race: race.race_on(water.water_of(soap)) }
+  Heat { ..Heat(3, :ruthless, look), race: race.race_on(water.water_of(soap), vec2(35.5, 28.5)) }
 }
 
 fn next_drop(take rival: Pilot, seen: Film, boats: [Boat; race.boat_count], entry: Entry) -> Side {
@@ -248,4 +251,10 @@ test "on any terminal, two shades are alike to the rivals just when they're draw
       expect is_alike_to_rivals == (sent[thinner] == sent[thicker])
     }
   }
+}
+
+test "the player is warned of the same thick soap on every terminal" {
+  (shade, look) = (each(9, 10), each(Look.all))
+  call = scoreboard.call(app.racing_in(with_patch(shade, look)))
+  expect (call == "Thick soap. Find cleaner water") == (shade == 10)
 }

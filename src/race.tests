@@ -190,9 +190,10 @@ test "however they're steered, boats stay afloat and never jump" (orders: List<(
   }
 }
 
-// A race on water that's soaped already, at the first boat's expense.
-pub fn race_on(take surface: Water) -> Race {
+// A race that's under way, on water that was soaped at the first boat's expense.
+pub fn race_on(take surface: Water, first_at: Point) -> Race {
   var boats = copy Race([0, 1, 2, 3]).boats
   boats[0].drops_left -= surface.drops
-  Race { surface, boats }
+  boats[0].hull.position = first_at
+  Race { surface, boats, ticks: 100 }
 }

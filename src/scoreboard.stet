@@ -3,7 +3,7 @@ import extra/term_ui as ui
 import extra/tui { Run, Style }
 import ./app { App }
 import ./basin
-import ./film { Look }
+import ./film { Film, Look }
 import ./heat { Heat, name_of, player }
 import ./picture
 import ./race { Boat, Entry }
@@ -111,7 +111,8 @@ pub fn call(app: App) -> Text? {
     return "Wrong way! Turn round"
   }
 
-  if app.heat.film().shade_at(boat.hull.position + boat.hull.forward() * 4.0) >= 10 {
+  // This goes by the exact shade, so that it comes at the same soap on every terminal.
+  if Film(app.heat.race.surface).shade_at(boat.hull.position + boat.hull.forward() * 4.0) >= 10 {
     return "Thick soap. Find cleaner water"
   }
 

@@ -24,6 +24,15 @@ pub table film_mark(shade: Shade) -> Str {
 // Visible soap never looks like clean water.
 claim every shade: Shade { (film_mark(shade) == film_mark(0)) == (shade == 0) }
 
+// A rival knows which mark a cell has, and no more.
+claim every a: Shade, b: Shade {
+  (film_mark(a) == film_mark(b)) == (film.shown_shade(:plain, a) == film.shown_shade(:plain, b))
+}
+
+claim every shade: Shade {
+  film_mark(film.shown_shade(:plain, shade)) == film_mark(shade)
+}
+
 pub fn draw(edit frame: Frame, heat: Heat) {
   view = Viewport(frame.columns, frame.rows)
   seen = heat.film()

@@ -248,8 +248,7 @@ test "without colors, the marks follow the shades that rivals see" {
   game.app.obey(:confirm)
   for _ in 0..900 { game.app.tick() }
 
-  (rows, seen) =
-    (game.screen().lines().map(line => line.char_list()), Film(game.app.heat.race.surface))
+  (rows, seen) = (game.screen().lines().map(line => line.char_list()), game.app.heat.film())
   var marks = Set<Text>()
   for upper in basin.centers {
     (column, y, lower) =
