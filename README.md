@@ -24,7 +24,9 @@ terminal, or one plain character, blends several.
 | Enter | Starts a race |
 | Space, P or Esc | Pauses. While paused, R starts a new race |
 | Page Up, Page Down | Scrolls a box that's too tall for the terminal |
-| Q | Quits |
+| Q | Quits. In the countdown or the race, it stops the clock and asks first |
+| Y, N | Answers that. Space, P, Esc and Enter carry on too |
+| Ctrl-C | Quits at once |
 
 You're the white boat, and the race goes counterclockwise. Tap left and right in turn to go
 straight, about twice a second. Dark blue water is clean, and pink is thick with soap. Everyone has
@@ -67,6 +69,10 @@ Each of these is followed by where its proof stops.
 - **Waiting.** The game is at its results just when the player is finished or out. The race stands
   still during the title, the countdown and a pause. The player can always pause the countdown or
   their race. That it carries on afterward, and that the rivals all come to an end, are only tested.
+- **Quitting.** In the countdown or the race, a request to quit stops the clock and asks. No number
+  of those and of drops quits, and only a yes to the question does. A no carries on from the same
+  moment. At the title, in an ordinary pause and at the results, a request quits at once. Which key
+  means which, and that the program then exits, are only tested.
 
 ## What else is only tested
 That races can be won, the levels, the draw of lanes, and the screen and its keys.

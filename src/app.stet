@@ -12,9 +12,10 @@ pub type Phase =
   | countdown(ticks_left: Size)
   | racing
   | paused(countdown_left: Size?)  // This is none once the race has started.
+  | asking(countdown_left: Size?)  // A pause that asks whether to quit the race.
   | results                        // The rivals race on behind these, until they're done too.
 
-pub type Command = drop(Side) | choose(Level) | confirm | pause | restart
+pub type Command = drop(Side) | choose(Level) | confirm | pause | restart | quit | yes | no
 
 pub type App {
   pub readonly heat: Heat,
@@ -37,8 +38,22 @@ pub fn App.obey(edit self, command: Command) {
     or (old @phase is :paused(_) and command is :restart)
 
   // Until the player's race is over, they can always stop the clock.
-  claim if command is :pause and (old self).is_running() and old @phase is not :results {
+  claim if command is :pause | :quit and (old self).is_running() and old @phase is not :results {
     not @is_running()
+  }
+
+  // However often Q and the steering keys are pressed, it still takes a yes to quit.
+  claim if (old self).is_in_race() and command is :quit | :drop(_) { @is_in_race() }
+
+  // The question holds the moment at which it was asked, and only an answer ends it.
+  claim if command is :quit and old @phase is :countdown(left) { @phase == :asking(left) }
+  claim if command is :quit and old @phase is :racing { @phase == :asking(none) }
+  claim if old @phase is :asking(held) {
+    if command is :no | :pause | :confirm {
+      if held is some(left) { @phase == :countdown(left) } else { @phase is :racing }
+    } else {
+      identical(self, old self)
+    }
   }
 
   match (@phase, command) {
@@ -47,11 +62,28 @@ pub fn App.obey(edit self, command: Command) {
     (:racing, :drop(side)) => @heat.ask_for_drop(side)
     (:countdown(left), :pause) => @phase = :paused(left)
     (:racing, :pause) => @phase = :paused(none)
-    (:paused(some(left)), :pause | :confirm) => @phase = :countdown(left)
-    (:paused(none), :pause | :confirm) => @phase = :racing
+    (:countdown(left), :quit) => @phase = :asking(left)
+    (:racing, :quit) => @phase = :asking(none)
+    (:paused(held), :pause | :confirm)
+      | (:asking(held), :pause | :confirm | :no) => @phase = if held is some(left) {
+        :countdown(left)
+      } else {
+        :racing
+      }
     else => {}
   }
 }
+
+// Whether a command ends the program.
+pub fn App.quits_on(self, command: Command) -> Bool {
+  claim if @is_in_race() { result == (@phase is :asking(_) and command is :yes) }
+  claim if not @is_in_race() { result == (command is :quit) }
+
+  (@phase, command) is (:title | :paused(_) | :results, :quit) | (:asking(_), :yes)
+}
+
+// Whether the player has a race to lose, and hasn't put it aside with an ordinary pause.
+spec fn App.is_in_race(self) -> Bool { @phase is :countdown(_) | :racing | :asking(_) }
 
 fn App.start_heat(edit self) {
   @heat = Heat(@seed, @level, @heat.look)
@@ -62,7 +94,7 @@ fn App.start_heat(edit self) {
 // Whether time passes.
 pub fn App.is_running(self) -> Bool {
   match @phase {
-    :title | :paused(_) => false
+    :title | :paused(_) | :asking(_) => false
     :countdown(_) | :racing => true
     :results => not @heat.race.is_over()
   }
@@ -70,8 +102,12 @@ pub fn App.is_running(self) -> Bool {
 
 pub fn App.tick(edit self) {
   claim if not (old self).is_running() { identical(self, old self) }
-  claim if old @phase is :title | :countdown(_) | :paused(_) { identical(@heat, old @heat) }
+  claim if old @phase is :title | :countdown(_) | :paused(_) | :asking(_) {
+    identical(@heat, old @heat)
+  }
+
   claim if old @phase is :racing { @heat.race.ticks == old @heat.race.ticks + 1 }
+  claim if (old self).is_in_race() { @is_in_race() or @heat.own_boat().status is not :racing }
 
   if not @is_running() { return }
   if @phase is :countdown(left) {

@@ -10,7 +10,7 @@ fn racing() -> App {
 }
 
 // The player holds a key down until the boat is out of the race.
-fn stranded() -> App {
+pub fn stranded() -> App {
   var app = racing()
   while app.phase is :racing {
     app.obey(:drop(:right))

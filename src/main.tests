@@ -14,11 +14,11 @@ with Env = FakeEnv.new(),
   Stdout, Console = FakeStdout.new(),
   Terminal = FakeTerminal.new()
 
-test "q quits, and the terminal is put back" {
+test "Q and then Y quits a race, as does Q in a pause, and the terminal is put back" {
   // If the q were lost, the program would rightly keep running.
   run_as_written()
   Stdin.after(1s, "\r")
-  Stdin.after(2s, "q")
+  Stdin.after(each(2s, 4200ms), each("qy", "QY", " q"))
   expect main() == 0 and Terminal.mode is :normal
   expect Stdout.out.contains("Drops")
 }
@@ -32,8 +32,9 @@ test "Esc pauses, even if a steering key comes right behind it" {
   expect main() == 0 and Stdout.out.contains("Paused")
 }
 
-test "Ctrl-C isn't a success" {
+test "Ctrl-C quits at once, and isn't a success" {
   run_as_written()
+  Stdin.after(500ms, each("1", "\r", "\r ", "\rq"))
   Stdin.after(1s, "\x03")
   expect main() == 130
 }
@@ -55,7 +56,7 @@ fn drawn_with_seed(seed: Str) -> List<u8> {
   Env.arguments = ["--seed", seed]
   from = Stdout.out.size
   Stdin.after(1s, "\r")
-  Stdin.after(2s, "q")
+  Stdin.after(2s, "qy")
   expect main() == 0
   copy Stdout.out[from..]
 }

@@ -27,6 +27,9 @@ table command_for(key: Key) -> Command? {
   :enter                            => :confirm
   :escape or :char(' ' | 'p' | 'P') => :pause
   :char('r' | 'R')                  => :restart
+  :char('q' | 'Q')                  => :quit
+  :char('y' | 'Y')                  => :yes
+  :char('n' | 'N')                  => :no
   else                              => none
 }
 
@@ -34,11 +37,10 @@ table command_for(key: Key) -> Command? {
 pub fn show(edit app: App) {
   ui.intercept_keys(event => {
     :key(key, :plain) = event else return false
-    if key is :char('q' | 'Q') { ui.quit() }
 
     // Other keys go on to the open box, which Page Up and Page Down scroll.
     command = command_for(key) else return false
-    app.obey(command)
+    if app.quits_on(command) { ui.quit() } else { app.obey(command) }
     true
   })
 
@@ -60,6 +62,8 @@ pub fn show(edit app: App) {
   match app.phase {
     :title => title(app.level)
     :paused(_) => box("Paused", () => ui.label("Space carry on    R start again    Q quit"))
+    :asking(_) =>
+      box("Quit this race?", () => ui.label("Y quit    N, Space, P, Esc or Enter carry on"))
     :results => box(scoreboard.verdict(app.heat), () => {
       scoreboard.results(app.heat)
       next_race(app.level)

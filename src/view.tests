@@ -1,6 +1,7 @@
 // A Session runs the view with no terminal.
 import random
 import vectors { vec2 }
+import ./app { stranded }
 import ./basin
 import ./current
 import ./film { Film }
@@ -92,11 +93,61 @@ test "on a slow terminal, the race slows down and skips nothing" {
   expect game.app.heat.race.ticks == 4 and game.screen().contains("0:00.20")
 }
 
-test "Q quits from anywhere" {
+test "Q quits at once at the title and in a pause" {
   var game = game_of(App(1))
-  _ = game.play(each("", "\r"))
+  _ = game.play(each("", "\r "))
+  _ = game.play(each("q", "Q"))
+  expect game.session.has_quit()
+}
+
+test "Q quits at once at the results, where Y and N do nothing" {
+  var game = game_of(stranded()), before = game.screen()
+  expect game.play("yYnN") == before and not game.session.has_quit()
   _ = game.play("q")
   expect game.session.has_quit()
+}
+
+test "in mid-race, Q stops the clock and asks, whatever else is pressed" {
+  var game = game_of(App(3))
+  expect game.play("\r", 160).contains("0:05.00   Drops 120")
+  asking = game.play("qQadr" + left + right + "R2", 60)
+  expect asking.contains("Quit this race?") and asking.contains("0:05.00")
+  expect asking.contains("Y quit") and asking.contains("N, Space, P, Esc or Enter carry on")
+  expect game.session.next_timeout() is none
+
+  expect game.play("n", 20).contains("0:06.00   Drops 120") and not game.session.has_quit()
+}
+
+test "each way of saying no carries the countdown on from where it was" {
+  var game = game_of(App(3))
+  expect game.play("\r", 30).contains("Ready... 2")
+  expect game.play("q", 100).contains("Quit this race?")
+  expect game.play(each("n", "N", " ", "p", "P", "\x1b", "\r")).contains("Ready... 2")
+  expect game.play("", 29).contains("Ready... 1") and game.play("", 1).contains("Go!")
+  expect not game.session.has_quit()
+}
+
+test "Y and N do nothing until the question is asked" {
+  var game = game_of(App(3))
+  (keys, ticks) = each(("", 0), ("\r", 0), ("\r", 70), ("\r ", 0))
+  before = game.play(keys, ticks)
+  expect game.play(each("y", "Y", "n", "N")) == before and not game.session.has_quit()
+}
+
+// Q or a steering key, and how many ticks pass after it.
+data Slip { key: SlipKey, ticks: SlipTicks }
+type SlipKey = Int where 0 <= it < 8
+type SlipTicks = Int where 0 <= it <= 2
+
+test "Q and the steering keys never quit a race" (start: u8, slips: [Slip; 8]) {
+  set_time_limit(120s)
+  var game = game_of(App(3), (40, 12))
+  game.app.obey(:confirm)
+  for _ in 0..start / 2 { game.app.tick() }
+  for slip in slips {
+    _ = game.play(["q", "Q", "a", "A", "d", "D", left, right][slip.key], slip.ticks)
+    expect not game.session.has_quit()
+  }
 }
 
 test "the countdown points out the player's boat" {
@@ -161,14 +212,20 @@ test "every screen can be drawn at any size" {
   var game = game_of(App(1, each(Look.all)), size)
   for keys in ["", "\r"] { _ = game.play(keys, 1) }
   for _ in 0..100 { game.app.tick() }
-  for keys in ["a", " "] { _ = game.play(keys, 1) }
+  for keys in ["a", "q", "n", " "] { _ = game.play(keys, 1) }
   expect game.app.phase is :paused(_)
 }
 
 test "every line of every box can be read on a screen of any height" {
   set_time_limit(120s)
   var app = App(1)
-  for command in each(List<Command>(), [:confirm, :pause], [:confirm]) { app.obey(command) }
+  (commands, way_out) = each(
+    (List<Command>(), "Q quit"),
+    ([:confirm, :pause], "Q quit"),
+    ([:confirm, :quit], "Y quit"),
+    ([:confirm], "Q quit"),
+  )
+  for command in commands { app.obey(command) }
   while app.phase is :countdown(_) | :racing {
     app.obey(:drop(:right))
     app.tick()
@@ -177,7 +234,7 @@ test "every line of every box can be read on a screen of any height" {
   var tall = game_of(app, (80, 30))
   whole = tall.screen()
   lines = whole.lines().filter_map(line => line.split_text("│").get(1))
-  expect lines.any(line => line.contains("Q quit"))
+  expect lines.any(line => line.contains(way_out))
   for rows in 3..20 {
     var game = game_of(app, (80, rows)), read = game.screen()
     for _ in lines { read.add(game.play(page_down)) }

@@ -35,6 +35,8 @@ fn main() {
   terminal.add("\x1b[D".bytes)
   wait_for(terminal, edit screen, "Drops 119")
   terminal.add("q".bytes)
+  wait_for(terminal, edit screen, "Quit this race?")
+  terminal.add("y".bytes)
 
   // Read to the end, since it can't end while the terminal's buffer is full.
   while tasks.limit_waits(10s, () => terminal.next()) is not none {}
