@@ -46,7 +46,7 @@ Each of these is followed by where its proof stops.
 - **Fouled water.** As a drop lands, it adds no more to the pull ahead on soapier water than on
   cleaner water, if none of it lands under the bow. Added soap always takes some tension from clean
   water, and none from saturated water. That a drop misses the bow is only tested. So is what it
-  does as it spreads, which is less on fouled water overall, but not for every drop (see NOTES.md).
+  does as it spreads, which is less on fouled water overall, but not for every drop.
 - **Drops.** Every boat starts with the same number. A release costs that boat one and the others
   none, lands at its stern, and works just when the boat is racing, has a drop left and has had a
   quarter of a second to refill. Every drop on the water was paid for, and falls only for the

@@ -107,8 +107,8 @@ test "a drop gains a boat less speed on an even film, which itself adds none" {
   expect 0.02 < speed_gained(fouled) < speed_gained(Water.new()) * 0.6
 }
 
-// Only the total of the lasting pushes is compared, since one of them can be greater. NOTES.md says
-// when.
+// Only the total of the lasting pushes is compared, since one of them can be greater. Soap that
+// reaches the bow brakes a boat, and brakes it less if the bow is in soap already.
 test "all through a race, a drop lands no harder than on clean water, and does less overall" {
   set_time_limit(120s)
   var heat = Heat(each(0, 1), :ruthless), clean = Water.new(), on_soap = 0, on_clean = 0
