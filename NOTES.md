@@ -22,7 +22,7 @@ None.
 - Drops are ignored during the countdown and a pause. A pause holds the countdown too.
 - In the countdown or the race, Q stops the clock as a pause does, and asks "Quit this race?". Y quits, with exit status 0. N, Space, P, Esc or Enter carries on from the same moment. Q again, R and the steering keys do nothing there, and Y and N do nothing elsewhere.
 - At the title, in an ordinary pause and at the results, Q quits at once. Ctrl-C does so everywhere.
-- Alt with a letter counts as Esc and then that letter, since a terminal sends both the same way.
+- Alt with a letter counts as Esc and then that letter, since a terminal sends both the same way. So in a race, Alt+Q pauses and then quits without asking.
 - With 256 colors, the film's 16 shades are 16 different colors, each lighter than the last, from dark blue to pink, with no green or grey. All four boats stand out on each, and the key shows the same colors.
 - In plain characters, the shades that share a mark all count as the middle one, both to the rivals and where a character blends cells. The warning of thick soap comes at the same soap on every terminal.
 - Lanes are drawn by lot, and the outer ones start slightly ahead.

@@ -64,14 +64,14 @@ pub fn App.obey(edit self, command: Command) {
     (:racing, :pause) => @phase = :paused(none)
     (:countdown(left), :quit) => @phase = :asking(left)
     (:racing, :quit) => @phase = :asking(none)
-    (:paused(held), :pause | :confirm)
-      | (:asking(held), :pause | :confirm | :no) => @phase = if held is some(left) {
-        :countdown(left)
-      } else {
-        :racing
-      }
+    (:paused(held), :pause | :confirm) => @phase = resumed(held)
+    (:asking(held), :pause | :confirm | :no) => @phase = resumed(held)
     else => {}
   }
+}
+
+fn resumed(countdown_left: Size?) -> Phase {
+  if countdown_left is some(left) { :countdown(left) } else { :racing }
 }
 
 // Whether a command ends the program.
