@@ -5,6 +5,7 @@ import ./app { App }
 import ./basin
 import ./film { Film, Look }
 import ./heat { Heat, name_of, player }
+import ./hull { Hull }
 import ./picture
 import ./race { Boat, Entry }
 import ./sketch
@@ -107,9 +108,7 @@ pub fn call(app: App) -> Text? {
   boat = app.heat.own_boat()
   if app.heat.race.ticks < race.ticks_per_second { return "Go!" }
   if boat.drops_left == 0 { return "No drops left. Glide!" }
-  if boat.hull.forward().dot(basin.course_direction(boat.hull.position)) < -0.3 {
-    return "Wrong way! Turn round"
-  }
+  if wrong_way(boat.hull) is some(warning) { return warning }
 
   // This goes by the exact shade, so that it comes at the same soap on every terminal.
   if Film(app.heat.race.surface).shade_at(boat.hull.position + boat.hull.forward() * 4.0) >= 10 {
@@ -119,6 +118,16 @@ pub fn call(app: App) -> Text? {
   is_lap_new = boat.lap() > 1 and boat.progress % race.marks_per_lap < race.marks_per_lap / 8
   if not is_lap_new { return none }
   if boat.lap() == race.laps { "Last lap" } else { "Lap {boat.lap()}" }
+}
+
+// Tells a boat that faces back along the course which turn is the shorter.
+fn wrong_way(boat: Hull) -> Text? {
+  course = basin.course_direction(boat.position)
+  if boat.forward().dot(course) >= -0.3 { return none }
+
+  // Dead astern is left, whichever way the sine of the heading was rounded.
+  is_right_shorter = boat.rightward().dot(course) > 1e-9
+  if is_right_shorter { "Wrong way! Turn right: → or D" } else { "Wrong way! Turn left: ← or A" }
 }
 
 fn name_run(entry: Entry) -> Run {

@@ -77,7 +77,8 @@ fn put_signs(edit frame: Frame, app: App) {
   view = Viewport(frame.columns, frame.rows)
   style = Style { bold: true, reverse: true }
   if scoreboard.call(app) is some(text) {
-    frame.put((frame.columns - text.size) / 2 - 1, (frame.rows - 1) / 2, " {text} ", style)
+    column = (frame.columns - tui.display_width(text)) / 2 - 1
+    frame.put(column, (frame.rows - 1) / 2, " {text} ", style)
   }
 
   if app.phase is :countdown(_) {

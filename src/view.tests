@@ -166,7 +166,8 @@ test "a player who holds a key down is warned, and ends up out of soap" {
     calls.add(scoreboard.call(game.app) else "")
   }
 
-  expect calls.has("Wrong way! Turn round") and calls.has("No drops left. Glide!")
+  expect calls.has("Wrong way! Turn left: ← or A") and calls.has("Wrong way! Turn right: → or D")
+  expect calls.has("No drops left. Glide!")
   expect game.screen().contains("Out of soap") and game.screen().contains("4th  You   out of soap")
 }
 
