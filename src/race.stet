@@ -225,6 +225,11 @@ fn progress_at(before: Int, mark: Mark) -> Int {
 
 pub fn Race.is_over(self) -> Bool { @boats.all(boat => boat.status is not :racing) }
 
+// Whether a boat's place is settled. One that's out may still be passed, until the race is over.
+pub fn Race.has_place(self, entry: Entry) -> Bool {
+  @boats[entry].status is :finished(_) or @is_over()
+}
+
 // The boats from first to last: the finishers by their time, and then the rest by how far they got.
 pub fn Race.standings(self) -> List<Entry> {
   claim result.size == boat_count and every entry in 0..boat_count { result.has(entry) }

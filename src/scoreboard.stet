@@ -79,7 +79,7 @@ pub fn results(heat: Heat) {
   ui.column(
     () => for place, entry in heat.race.standings() {
       line([
-        Run { text: "{places[place]}  " },
+        Run { text: if heat.race.has_place(entry) { "{places[place]}  " } else { "     " } },
         name_run(entry),
         Run { text: "  {outcome(heat.race.boats[entry])}" },
       ])

@@ -168,7 +168,32 @@ test "a player who holds a key down is warned, and ends up out of soap" {
 
   expect calls.has("Wrong way! Turn left: ← or A") and calls.has("Wrong way! Turn right: → or D")
   expect calls.has("No drops left. Glide!")
-  expect game.screen().contains("Out of soap") and game.screen().contains("4th  You   out of soap")
+  expect game.screen().contains("Out of soap") and game.screen().contains("     You   out of soap")
+}
+
+// The lines inside the open box.
+fn Game.box_lines(edit self) -> List<Text> {
+  @screen().lines().filter_map(line => line.split_text("│").get(1)).map(line => "{line.trim()}")
+}
+
+// The boats that the open box gives a place, as in "1st  Moss".
+fn Game.placed(edit self) -> List<Text> {
+  @box_lines()
+    .filter(line => ["1st", "2nd", "3rd", "4th"].has(line.first_bytes(3)))
+    .map(line => "{line.first_bytes(9).trim()}")
+}
+
+test "until the race has ended, the results give a place only to finishers" {
+  set_time_limit(120s)
+  var game = game_of(stranded())
+  expect game.placed() == [] and game.box_lines().count(line => line.contains("on lap")) == 4
+
+  while not game.app.heat.race.boats.any(boat => boat.status is :finished(_)) { game.app.tick() }
+  winner = heat.name_of(game.app.heat.race.standings()[0])
+  expect game.placed() == ["1st  {winner}"]
+
+  while game.app.is_running() { game.app.tick() }
+  expect game.placed().size == 4 and game.screen().contains("4th  You   out of soap")
 }
 
 test "a player who steers well wins, and is shown the results" {
