@@ -6,6 +6,7 @@ import ./basin
 import ./film { Film, Look }
 import ./heat { Heat, name_of, player }
 import ./hull { Hull }
+import ./notice { Line }
 import ./picture
 import ./race { Boat, Entry }
 import ./sketch
@@ -75,16 +76,18 @@ pub fn key_line(look: Look) {
   line(runs)
 }
 
-pub fn results(heat: Heat) {
-  ui.column(
-    () => for place, entry in heat.race.standings() {
-      line([
-        Run { text: if heat.race.has_place(entry) { "{places[place]}  " } else { "     " } },
-        name_run(entry),
-        Run { text: "  {outcome(heat.race.boats[entry])}" },
-      ])
-    }
-  )
+pub fn results(heat: Heat) -> List<Line> {
+  var lines = List<Line>()
+  for place, entry in heat.race.standings() {
+    runs: List<Run> = [
+      Run { text: if heat.race.has_place(entry) { "{places[place]}  " } else { "     " } },
+      name_run(entry),
+      Run { text: "  {outcome(heat.race.boats[entry])}" },
+    ]
+    lines.push(Line { phrases: [runs] })
+  }
+
+  lines
 }
 
 pub fn verdict(heat: Heat) -> Text {

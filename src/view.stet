@@ -4,9 +4,9 @@ import vectors { vec2 }
 import extra/term_ui as ui
 import extra/tui { Frame, Key, Style }
 import ./app { App, Command }
+import ./boxes
 import ./film { Look }
 import ./picture
-import ./pilot { Level }
 import ./race
 import ./scoreboard
 import ./sketch
@@ -46,30 +46,21 @@ pub fn show(edit app: App) {
 
   if app.is_running() and ui.every("tick", 1s / race.ticks_per_second) { app.tick() }
 
-  scoreboard.top_line(app.heat)
-  ui.canvas((edit frame) => {
-    match app.heat.look {
-      :full_color | :color_256 => picture.draw(edit frame, app.heat)
-      :plain => sketch.draw(edit frame, app.heat)
-    }
+  ui.with_size((columns, rows) => {
+    scoreboard.top_line(app.heat)
+    ui.canvas((edit frame) => {
+      match app.heat.look {
+        :full_color | :color_256 => picture.draw(edit frame, app.heat)
+        :plain => sketch.draw(edit frame, app.heat)
+      }
 
-    put_signs(edit frame, app)
-  })
-
-  scoreboard.order_line(app.heat)
-  scoreboard.key_line(app.heat.look)
-
-  match app.phase {
-    :title => title(app.level)
-    :paused(_) => box("Paused", () => ui.label("Space carry on    R start again    Q quit"))
-    :asking(_) =>
-      box("Quit this race?", () => ui.label("Y quit    N, Space, P, Esc or Enter carry on"))
-    :results => box(scoreboard.verdict(app.heat), () => {
-      scoreboard.results(app.heat)
-      next_race(app.level)
+      put_signs(edit frame, app)
     })
-    :countdown(_) | :racing => {}
-  }
+
+    scoreboard.order_line(app.heat)
+    scoreboard.key_line(app.heat.look)
+    if boxes.open_box(app) is some(box) { box.show((columns, rows)) }
+  })
 }
 
 // Writes the call on the island, and points out the player's boat before the start.
@@ -85,45 +76,4 @@ fn put_signs(edit frame: Frame, app: App) {
     (column, row) = view.character_at(app.heat.own_boat().hull.position - vec2(3.0, 0.0))
     frame.put(column - 5, row, "You >", style)
   }
-}
-
-fn box(heading: Str, children: fn()) {
-  ui.dialog(heading, heading, width: :fixed(64), gap: 1, children)
-}
-
-fn title(level: Level) {
-  box("The Soap Boat Regatta", () => {
-    ui.text(
-      "Race your paper boat three laps, counterclockwise. A drop of soap behind it lets the "
-        + "cleaner water ahead pull it on."
-    )
-    ui.column(() => {
-      ui.label("← or A   drop on the left:  push on and turn left", style: Style { bold: true })
-      ui.label("→ or D   drop on the right: push on and turn right", style: Style { bold: true })
-    })
-
-    ui.text(
-      "Take turns to go straight. You have {race.drops_per_boat} drops, as each rival does, and "
-        + "they do little where there's soap already. Find clean water, and foul theirs. The tap "
-        + "rinses the outside lane first."
-    )
-    next_race(level)
-  })
-}
-
-fn next_race(chosen: Level) {
-  ui.column(() => {
-    ui.row(gap: 2, () => {
-      ui.label("Rivals:")
-      for level in Level.all {
-        text = "{Int(level) + 1} {level.name}"
-        is_chosen = level == chosen
-        ui.label(if is_chosen { "[{text}]" } else { " {text} " }, style: Style {
-          reverse: is_chosen,
-        })
-      }
-    })
-
-    ui.label("Enter race    Q quit")
-  })
 }

@@ -10,6 +10,7 @@ import ./pilot { Pilot }
 
 const left = "\x1b[D"
 const right = "\x1b[C"
+const page_up = "\x1b[5~"
 const page_down = "\x1b[6~"
 
 type Game { app: App, session: ui.Session }
@@ -47,6 +48,45 @@ test "on a short screen, Page Down shows the rest of the title" {
   var game = game_of(App(1), (80, 12))
   expect not game.screen().contains("Enter race")
   expect game.play(page_down).contains("Enter race")
+}
+
+// The open box on each of its pages, going on for just as long as it says that there's more.
+fn Game.pages(edit self) -> List<Text> {
+  var pages: List<Text> = [@box_lines().join("\n")]
+  while @screen().contains("Page Down shows more") {
+    _ = @play(page_down)
+    pages.push(@box_lines().join("\n"))
+    expect pages.size < 100
+  }
+
+  pages
+}
+
+test "at 40 by 12, the title says that there's more, and its pages name every key" {
+  var game = game_of(App(1), (40, 12)), first = game.screen()
+  expect first.contains("Page Down shows more")
+
+  pages = game.pages()
+  words = pages.join(" ").words().list().join(" ")
+  for phrase in [
+    "← or A drop on the left: push on and turn left",
+    "→ or D drop on the right: push on and turn right",
+    "Rivals: [1 gentle] 2 keen 3 ruthless",
+    "Enter race Q quit",
+  ] {
+    expect words.contains(phrase)
+  }
+
+  last = game.screen()
+  expect last.contains("Page Up goes back") and game.play(page_down) == last
+  expect game.play(page_up.repeat(pages.size - 1)) == first and game.play(page_up) == first
+}
+
+test "a box that fits says nothing of pages, even if it was paged before the screen grew" {
+  var game = game_of(App(1), (40, 12)), fresh = game_of(App(1))
+  _ = game.pages()
+  game.session.resize((80, 24))
+  expect game.screen() == fresh.screen() and not game.screen().contains("Page")
 }
 
 test "each steering key spends a drop, and turns the boat its way" {
@@ -242,7 +282,7 @@ test "every screen can be drawn at any size" {
   expect game.app.phase is :paused(_)
 }
 
-test "every line of every box can be read on a screen of any height" {
+test "every line of every box can be read on a screen of any height, or a narrow one" {
   set_time_limit(120s)
   var app = App(1)
   (commands, way_out) = each(
@@ -265,6 +305,13 @@ test "every line of every box can be read on a screen of any height" {
     var game = game_of(app, (80, rows)), read = game.screen()
     for _ in lines { read.add(game.play(page_down)) }
     for line in lines { expect read.contains(line.trim()) }
+  }
+
+  // On a narrow screen, the hint leads to every word, and none is cut short.
+  for size in [(40, 12), (40, 3), (40, 4), (30, 8), (24, 24)] {
+    var game = game_of(app, size), read = game.pages().join(" ")
+    for word in lines.join(" ").words() { expect read.words().has(word) }
+    expect not read.contains("…")
   }
 }
 
