@@ -41,6 +41,15 @@ pub fn Heat.new(seed: Int, level: Level, look: Look = :full_color) -> Heat {
   Heat { race: Race(lanes), look, pilots }
 }
 
+// The heat that follows this one in a regatta, against the same rivals and on the same water.
+pub fn Heat.next(self) -> Heat {
+  claim identical(result.race, @race.next())
+  claim every at in 0..3 { identical(result.pilots[at].1, @pilots[at].1.restarted()) }
+
+  pilots = @pilots.map(((entry, rival)) => (entry, rival.restarted()))
+  Heat { race: @race.next(), look: @look, pilots }
+}
+
 // What the screen shows of the water, and what the rivals steer by.
 pub fn Heat.film(self) -> Film { Film(@race.surface).shown_in(@look) }
 

@@ -12,8 +12,10 @@ import ./water { Water }
 
 // Runs a whole heat in which a pilot presses the player's keys.
 fn raced(seed: Int, level: Level, own_level: Level, look: Look = :full_color) -> Heat {
-  var heat = Heat(seed, level, look)
-  var stand_in = Pilot(:spoiler, own_level, random.new(seed + 1000))
+  raced_from(Heat(seed, level, look), Pilot(:spoiler, own_level, random.new(seed + 1000)))
+}
+
+fn raced_from(take heat: Heat, take stand_in: Pilot) -> Heat {
   while not heat.race.is_over() {
     if stand_in.decide(heat.film(), heat.race.boats, player) is some(side) {
       heat.ask_for_drop(side)
@@ -40,6 +42,49 @@ test "at every level, heats come to an end and nearly every boat finishes" {
   }
 
   expect finishers >= 17
+}
+
+test "on the water that earlier heats left, heats still come to an end and most boats finish" {
+  set_time_limit(120s)
+  (level, look) = (each(Level.all), each(Look.full_color, Look.plain))
+  var heat = Heat(3, level, look), finishers = 0
+  for number in 0..4 {
+    ended = raced_from(heat, Pilot(:spoiler, level, random.new(number)))
+    finishers += ended.race.boats.count(boat => boat.status is :finished(_))
+    heat = ended.next()
+  }
+
+  expect finishers >= 13
+}
+
+// The boats' names from the island outward, going by where their hulls are.
+fn line_up(heat: Heat) -> Text {
+  entries: List<Entry> = [0, 1, 2, 3]
+  entries
+    .sorted_by(entry => basin.radius_at(heat.race.boats[entry].hull.position))
+    .map(entry => name_of(entry))
+    .join(", ")
+}
+
+test "each heat starts every boat one lane farther out, and the outermost in the innermost" {
+  first = Heat(3, :ruthless)
+  expect line_up(first) == "Ruby, Moss, Gold, You"
+  expect line_up(first.next()) == "You, Ruby, Moss, Gold"
+  expect line_up(first.next().next()) == "Gold, You, Ruby, Moss"
+  expect line_up(first.next().next().next()) == "Moss, Gold, You, Ruby"
+}
+
+test "the next heat keeps the water and the look, but no waiting key" {
+  look = each(Look.full_color, Look.plain)
+  var before = Heat(3, :ruthless, look)
+  for _ in 0..200 { before.tick() }
+  for _ in 0..2 { before.ask_for_drop(:left) }
+
+  var after = before.next()
+  expect after.race.surface == before.race.surface and after.look == look
+
+  for _ in 0..20 { after.tick() }
+  expect after.own_boat().drops_left == race.drops_per_boat
 }
 
 test "the player can win, and that's harder at a higher level" {

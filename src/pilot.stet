@@ -39,6 +39,9 @@ pub fn Pilot.new(temper: Temper, level: Level, rng: random.Rng) -> Pilot {
   Pilot { temper, level, rng }
 }
 
+// The same pilot, back at the start. Its timing goes on varying, so no two heats are alike.
+pub fn Pilot.restarted(self) -> Pilot { Pilot(@temper, @level, @rng) }
+
 // The side to release a drop from in this tick, if any.
 pub fn Pilot.decide(edit self, seen: Film, boats: [Boat; race.boat_count], entry: Entry) -> Side? {
   boat = boats[entry]

@@ -49,3 +49,9 @@ test "a pilot whose boat has stopped spends a drop, so that no race is left hang
   // The boat gets nowhere, so none of these but the first is due by its progress.
   expect drops >= 10
 }
+
+test "a pilot starts the next heat with its temper and level, and forgets its last drop" {
+  (temper, level) = (each(Temper.all), each(Level.all))
+  again = Pilot { temper, level, rng: random.new(1), progress_at_drop: 29_000 }.restarted()
+  expect again.temper == temper and again.level == level and again.progress_at_drop is none
+}

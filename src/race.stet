@@ -1,4 +1,5 @@
 // The rules of a race, which are the same for every boat, whoever steers it.
+import arrays
 import ./basin { Point }
 import ./hull { Hull, Side }
 import ./water { Water }
@@ -40,9 +41,12 @@ pub type Race {
   pub readonly surface: Water,
   pub readonly boats: [Boat; boat_count],
   pub readonly ticks: Size = 0,
+  pub readonly lanes: [Entry; boat_count],  // Where each boat started, counting from the island.
+  pub readonly earlier_drops: Size = 0,     // How many fell in this water before the race.
 }
-  // Every drop on the water was paid for by a boat.
-  claim @surface.drops + @boats.sum(boat => boat.drops_left) == boat_count * drops_per_boat
+  // Every drop that has fallen since the start was paid for by a boat.
+  claim @surface.drops + @boats.sum(boat => boat.drops_left)
+    == @earlier_drops + boat_count * drops_per_boat
   claim every boat in @boats { has_earned_status(boat) }
   // Nothing but a tick moves a boat, or changes how it stands in the race.
   claim every method except [tick] {
@@ -70,8 +74,26 @@ spec fn has_earned_status(boat: Boat) -> Bool {
 pub fn Race.new(lanes: [Entry; boat_count]) -> Race {
   claim every boat in result.boats { boat.drops_left == drops_per_boat and boat.status is :racing }
 
+  lined_up(lanes, Water.new())
+}
+
+// The race that follows this one in a regatta.
+pub fn Race.next(self) -> Race {
+  claim identical(result.surface, @surface) and result.ticks == 0
+  claim every boat in result.boats { boat.drops_left == drops_per_boat and boat.status is :racing }
+
+  // Every boat starts one lane farther out, and the outermost takes the innermost.
+  claim every entry in 0..boat_count {
+    result.lanes[entry] == (if @lanes[entry] == 3 { 0 } else { @lanes[entry] + 1 })
+      and identical(result.boats[entry], on_line(result.lanes[entry]))
+  }
+
+  lined_up(arrays.map(@lanes, lane => (lane + 1) % boat_count), @surface)
+}
+
+fn lined_up(lanes: [Entry; boat_count], take surface: Water) -> Race {
   boats = [on_line(lanes[0]), on_line(lanes[1]), on_line(lanes[2]), on_line(lanes[3])]
-  Race { surface: Water.new(), boats }
+  Race { earlier_drops: surface.drops, surface, boats, lanes }
 }
 
 fn on_line(lane: Entry) -> Boat {

@@ -195,5 +195,5 @@ pub fn race_on(take surface: Water, first_at: Point) -> Race {
   var boats = copy Race([0, 1, 2, 3]).boats
   boats[0].drops_left -= surface.drops
   boats[0].hull.position = first_at
-  Race { surface, boats, ticks: 100 }
+  Race { surface, boats, ticks: 100, lanes: [0, 1, 2, 3] }
 }
