@@ -26,6 +26,7 @@ pub const marks_per_lap = 10_000
 pub const finish_mark = laps * marks_per_lap
 
 pub type Entry = Int where 0 <= it < boat_count
+pub type Place = Int where 0 <= it < boat_count  // The winner's is 0.
 pub type Mark = Int where 0 <= it < marks_per_lap
 pub type Status = racing | finished(tick: Size) | stranded
 
@@ -262,6 +263,10 @@ pub fn Race.standings(self) -> List<Entry> {
   var entries = List<Entry>()
   for entry in 0..boat_count { entries.push(entry) }
   entries.sorted_by(entry => rank(@boats[entry]))
+}
+
+pub fn Race.place_of(self, entry: Entry) -> Place {
+  @standings().find(entry) else panic("a boat has no place")
 }
 
 spec fn beats(a: Boat, b: Boat) -> Bool {

@@ -197,3 +197,25 @@ pub fn race_on(take surface: Water, first_at: Point) -> Race {
   boats[0].hull.position = first_at
   Race { surface, boats, ticks: 100, lanes: [0, 1, 2, 3] }
 }
+
+// A race that these boats finished, a second apart. The rest are out, with the farthest first.
+pub fn ended(finishers: [Entry], out: [Entry] = []) -> Race {
+  var race = new_race()
+  for place, entry in finishers {
+    race.boats[entry].progress = finish_mark
+    race.boats[entry].status = :finished((60 + place) * ticks_per_second)
+  }
+
+  for place, entry in out {
+    for _ in 0..drops_per_boat { race.surface.add_drop(basin.point_at(100.0, 12.0)) }
+    race.boats[entry] = Boat {
+      hull: race.boats[entry].hull,
+      progress: finish_mark - 1000 * (place + 1),
+      drops_left: 0,
+      since_drop: last_glide_ticks,
+      status: :stranded,
+    }
+  }
+
+  race
+}

@@ -16,9 +16,7 @@ const places: [Str; race.boat_count] = ["1st", "2nd", "3rd", "4th"]
 const gauge_width = 20
 const muted = Style { dim: true }
 
-pub fn own_place(heat: Heat) -> Str {
-  places[heat.race.standings().find(player) else panic("the player has no place")]
-}
+pub fn own_place(heat: Heat) -> Str { places[heat.race.place_of(player)] }
 
 // The player's lap, place, time and drops.
 pub fn top_line(heat: Heat) {
