@@ -12,7 +12,6 @@ pub type Phase =
   | countdown(ticks_left: Size)
   | racing
   | paused(countdown_left: Size?)  // This is none once the race has started.
-  | asking(countdown_left: Size?)  // A pause that asks whether to quit the race.
   | results                        // The rivals race on behind these, until they're done too.
 
 pub type Command = drop(Side) | choose(Level) | confirm | pause | restart | quit | yes | no
@@ -20,11 +19,14 @@ pub type Command = drop(Side) | choose(Level) | confirm | pause | restart | quit
 pub type App {
   pub readonly heat: Heat,
   pub readonly phase: Phase = :title,
+  // Whether to quit. The question holds everything else as it was, so a no has nothing to restore.
+  pub readonly is_asking: Bool = false,
   pub readonly level: Level = :gentle,
   seed: Int,
 }
   // The player is never left to watch: the results are up just when their boat is finished or out.
   claim (@phase is :results) == (@heat.race.boats[heat.player].status is not :racing)
+  claim if @is_asking { @is_in_race() }
 
 pub fn App.new(seed: Int, look: Look = :full_color) -> App {
   App { heat: Heat(seed, :gentle, look), seed }
@@ -46,14 +48,17 @@ pub fn App.obey(edit self, command: Command) {
   claim if (old self).is_in_race() and command is :quit | :drop(_) { @is_in_race() }
 
   // The question holds the moment at which it was asked, and only an answer ends it.
-  claim if command is :quit and old @phase is :countdown(left) { @phase == :asking(left) }
-  claim if command is :quit and old @phase is :racing { @phase == :asking(none) }
-  claim if old @phase is :asking(held) {
-    if command is :no | :pause | :confirm {
-      if held is some(left) { @phase == :countdown(left) } else { @phase is :racing }
-    } else {
-      identical(self, old self)
-    }
+  claim if command is :quit and (old self).is_in_race() {
+    identical(self, App { ..old self, is_asking: true })
+  }
+
+  claim if old @is_asking {
+    identical(self, App { ..old self, is_asking: command is not :no | :pause | :confirm })
+  }
+
+  if @is_asking {
+    if command is :no | :pause | :confirm { @is_asking = false }
+    return
   }
 
   match (@phase, command) {
@@ -62,10 +67,8 @@ pub fn App.obey(edit self, command: Command) {
     (:racing, :drop(side)) => @heat.ask_for_drop(side)
     (:countdown(left), :pause) => @phase = :paused(left)
     (:racing, :pause) => @phase = :paused(none)
-    (:countdown(left), :quit) => @phase = :asking(left)
-    (:racing, :quit) => @phase = :asking(none)
+    (:countdown(_) | :racing, :quit) => @is_asking = true
     (:paused(held), :pause | :confirm) => @phase = resumed(held)
-    (:asking(held), :pause | :confirm | :no) => @phase = resumed(held)
     else => {}
   }
 }
@@ -76,14 +79,15 @@ fn resumed(countdown_left: Size?) -> Phase {
 
 // Whether a command ends the program.
 pub fn App.quits_on(self, command: Command) -> Bool {
-  claim if @is_in_race() { result == (@phase is :asking(_) and command is :yes) }
+  claim if @is_in_race() { result == (@is_asking and command is :yes) }
   claim if not @is_in_race() { result == (command is :quit) }
 
-  (@phase, command) is (:title | :paused(_) | :results, :quit) | (:asking(_), :yes)
+  if @is_asking { return command is :yes }
+  (@phase, command) is (:title | :paused(_) | :results, :quit)
 }
 
 // Whether the player has a race to lose, and hasn't put it aside with an ordinary pause.
-spec fn App.is_in_race(self) -> Bool { @phase is :countdown(_) | :racing | :asking(_) }
+spec fn App.is_in_race(self) -> Bool { @phase is :countdown(_) | :racing }
 
 fn App.start_heat(edit self) {
   @heat = Heat(@seed, @level, @heat.look)
@@ -93,8 +97,9 @@ fn App.start_heat(edit self) {
 
 // Whether time passes.
 pub fn App.is_running(self) -> Bool {
+  if @is_asking { return false }
   match @phase {
-    :title | :paused(_) | :asking(_) => false
+    :title | :paused(_) => false
     :countdown(_) | :racing => true
     :results => not @heat.race.is_over()
   }
@@ -102,11 +107,14 @@ pub fn App.is_running(self) -> Bool {
 
 pub fn App.tick(edit self) {
   claim if not (old self).is_running() { identical(self, old self) }
-  claim if old @phase is :title | :countdown(_) | :paused(_) | :asking(_) {
+  claim if old @is_asking or old @phase is :title | :countdown(_) | :paused(_) {
     identical(@heat, old @heat)
   }
 
-  claim if old @phase is :racing { @heat.race.ticks == old @heat.race.ticks + 1 }
+  claim if old @phase is :racing and not old @is_asking {
+    @heat.race.ticks == old @heat.race.ticks + 1
+  }
+
   claim if (old self).is_in_race() { @is_in_race() or @heat.own_boat().status is not :racing }
 
   if not @is_running() { return }

@@ -8,6 +8,7 @@ import ./scoreboard
 
 const bold = Style { bold: true }
 
+// The question covers this box, if it's asked.
 pub fn open_box(app: App) -> Notice? {
   match app.phase {
     :title => title(app)
@@ -15,15 +16,18 @@ pub fn open_box(app: App) -> Notice? {
       heading: "Paused",
       lines: [keys(["Space carry on", "R start again", "Q quit"])],
     }
-    :asking(_) => Notice {
-      heading: "Quit this race?",
-      lines: [keys(["Y quit", "N, Space, P, Esc or Enter carry on"])],
-    }
     :results => Notice {
       heading: scoreboard.verdict(app.heat),
       lines: scoreboard.results(app.heat) + [blank()] + next_race(app),
     }
     :countdown(_) | :racing => none
+  }
+}
+
+pub fn question() -> Notice {
+  Notice {
+    heading: "Quit this race?",
+    lines: [keys(["Y quit", "N, Space, P, Esc or Enter carry on"])],
   }
 }
 

@@ -292,7 +292,7 @@ test "every line of every box can be read on a screen of any height, or a narrow
     ([:confirm], "Q quit"),
   )
   for command in commands { app.obey(command) }
-  while app.phase is :countdown(_) | :racing {
+  while app.is_running() and app.phase is not :results {
     app.obey(:drop(:right))
     app.tick()
   }
