@@ -4,6 +4,7 @@ import ./heat { Heat }
 import ./hull { Side }
 import ./pilot { Level }
 import ./race
+import ./regatta { Regatta }
 
 const countdown_ticks = 3 * race.ticks_per_second
 
@@ -14,14 +15,28 @@ pub type Phase =
   | paused(countdown_left: Size?)  // This is none once the race has started.
   | results                        // The rivals race on behind these, until they're done too.
 
-pub type Command = drop(Side) | choose(Level) | confirm | pause | restart | quit | yes | no
+pub type Format = single_race | regatta
+
+pub type Command =
+  | drop(Side)
+  | choose(Level)
+  | switch_format
+  | confirm
+  | pause
+  | restart
+  | quit
+  | yes
+  | no
 
 pub type App {
   pub readonly heat: Heat,
+  pub readonly regatta: Regatta? = none,  // The one that the heat is part of.
   pub readonly phase: Phase = :title,
   // Whether to quit. The question holds everything else as it was, so a no has nothing to restore.
   pub readonly is_asking: Bool = false,
+  // What the player has chosen for the next start.
   pub readonly level: Level = :gentle,
+  pub readonly format: Format = :single_race,
   seed: Int,
 }
   // The player is never left to watch: the results are up just when their boat is finished or out.
@@ -62,12 +77,23 @@ pub fn App.obey(edit self, command: Command) {
   }
 
   match (@phase, command) {
-    (:title | :results, :choose(level)) => @level = level
-    (:title | :results, :confirm) | (:paused(_), :restart) => @start_heat()
+    (_, :choose(level)) if @can_choose() => @level = level
+    (_, :switch_format) if @can_choose() => @format = if @format is :single_race {
+      :regatta
+    } else {
+      :single_race
+    }
+    (_, :confirm) if @can_choose() => @start()
+    (:results, :confirm) => if @heat.race.is_over() {
+      @start_next_heat()
+    } else {
+      @heat.run_to_end()
+    }
+    (:paused(_), :restart) if @regatta is none => @start()
     (:racing, :drop(side)) => @heat.ask_for_drop(side)
     (:countdown(left), :pause) => @phase = :paused(left)
     (:racing, :pause) => @phase = :paused(none)
-    (:countdown(_) | :racing, :quit) => @is_asking = true
+    (_, :quit) if @asks_before_quitting() => @is_asking = true
     (:paused(held), :pause | :confirm) => @phase = resumed(held)
     else => {}
   }
@@ -82,16 +108,33 @@ pub fn App.quits_on(self, command: Command) -> Bool {
   claim if @is_in_race() { result == (@is_asking and command is :yes) }
   claim if not @is_in_race() { result == (command is :quit) }
 
-  if @is_asking { return command is :yes }
-  (@phase, command) is (:title | :paused(_) | :results, :quit)
+  if @is_asking { command is :yes } else { command is :quit and not @asks_before_quitting() }
 }
 
-// Whether the player has a race to lose, and hasn't put it aside with an ordinary pause.
-spec fn App.is_in_race(self) -> Bool { @phase is :countdown(_) | :racing }
+fn App.asks_before_quitting(self) -> Bool {
+  @regatta is not none or @phase is :countdown(_) | :racing
+}
 
-fn App.start_heat(edit self) {
+// Whether the player is in a regatta, or has a single race to lose and hasn't paused it.
+spec fn App.is_in_race(self) -> Bool { @regatta is not none or @phase is :countdown(_) | :racing }
+
+// Whether the player can choose what to race next, and start it.
+pub fn App.can_choose(self) -> Bool {
+  if @regatta is some(regatta) { regatta.is_over(@heat.race) } else { @phase is :title | :results }
+}
+
+// Starts what the player has chosen, on clean water.
+fn App.start(edit self) {
   @heat = Heat(@seed, @level, @heat.look)
+  @regatta = if @format is :regatta { Regatta() } else { none }
   @seed += 1
+  @phase = :countdown(countdown_ticks)
+}
+
+fn App.start_next_heat(edit self) {
+  edit regatta = @regatta else panic("a single race has no next heat")
+  regatta.move_on_from(@heat.race)
+  @heat = @heat.next()
   @phase = :countdown(countdown_ticks)
 }
 

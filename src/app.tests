@@ -1,3 +1,6 @@
+import ./points
+import ./water
+
 fn wait(edit app: App, seconds: Int) {
   for _ in 0..seconds * race.ticks_per_second { app.tick() }
 }
@@ -10,13 +13,16 @@ fn racing() -> App {
 }
 
 // The player holds a key down until the boat is out of the race.
-pub fn stranded() -> App {
-  var app = racing()
-  while app.phase is :racing {
+pub fn squander(edit app: App) {
+  while app.phase is :countdown(_) | :racing {
     app.obey(:drop(:right))
     app.tick()
   }
+}
 
+pub fn stranded() -> App {
+  var app = racing()
+  squander(edit app)
   app
 }
 
@@ -79,3 +85,88 @@ test "the chosen level reaches the race, and each race has a new draw" {
 
 // A race that's under way in the given heat.
 pub fn racing_in(take under_way: Heat) -> App { App { heat: under_way, phase: :racing, seed: 0 } }
+
+// The first countdown of a regatta against ruthless rivals.
+pub fn new_regatta(look: Look = :full_color) -> App {
+  var app = App(3, look)
+  for command in [Command.switch_format, :choose(:ruthless), :confirm] { app.obey(command) }
+  app
+}
+
+// A regatta at the table after these heats.
+pub fn after_heats(heats: [race.Race], look: Look = :full_color) -> App {
+  var record = Regatta()
+  for earlier in heats[..heats.size - 1] { record.move_on_from(earlier) }
+  latest = heat.heat_of(heats[heats.size - 1], look)
+  App { ..new_regatta(look), heat: latest, regatta: record, phase: :results }
+}
+
+test "the first heat is the very race that a single race would have been" {
+  var app = new_regatta()
+  expect app.regatta?.heat_number() == 1 and races_like(edit app, Heat(3, :ruthless))
+}
+
+test "through a regatta, skipping and lingering change nothing, and no soap is lost" {
+  set_time_limit(120s)
+  var hasty = new_regatta(), patient = new_regatta(), dropped = 0
+  for number in 1..=4 {
+    squander(edit hasty)
+    squander(edit patient)
+    expect hasty.regatta?.ended_heats(hasty.heat.race).size == number - 1
+
+    hasty.obey(:confirm)
+    wait(edit patient, 5)
+    patient.obey(:quit)
+    wait(edit patient, 60)
+    patient.obey(:no)
+    wait(edit patient, 400)
+
+    ended = hasty.heat.race
+    expect ended.is_over() and ended == patient.heat.race and hasty.regatta == patient.regatta
+    expect hasty.regatta?.ended_heats(ended).size == number and hasty.can_choose() == (number == 4)
+    dropped += ended.boats.sum(boat => 120 - boat.drops_left)
+    expect ended.surface.soap.sum() + ended.surface.drained == dropped * water.soap_per_drop
+
+    hasty.obey(:confirm)
+    patient.obey(:confirm)
+    wait(edit patient, 3)
+    expect patient.phase is :racing and patient.heat.race.ticks == 0
+    expect patient.heat.race.surface == if number < 4 { ended.surface } else { water.Water.new() }
+  }
+}
+
+test "until its final table, a regatta can't be restarted or changed" {
+  var app = new_regatta()
+  match each(0..5) {
+    0 => {}
+    1 => wait(edit app, 4)
+    2 => app.obey(:pause)
+    3 => squander(edit app)
+    else => app = after_heats(points.close_regatta()[..3])
+  }
+
+  before = copy app
+  for command in [Command.restart, :switch_format, :choose(:gentle)] { app.obey(command) }
+  expect app.level == :ruthless and app.format == :regatta and app.phase == before.phase
+  expect app.heat.race == before.heat.race and app.regatta == before.regatta
+}
+
+test "the final table leads to what's chosen there, with a new draw and on clean water" {
+  var app = after_heats(points.close_regatta())
+  is_switched = each(false, true)
+  if is_switched { app.obey(:switch_format) }
+  app.obey(:choose(:keen))
+  expect not app.quits_on(:quit)
+
+  app.obey(:confirm)
+  expect app.regatta == if is_switched { none } else { Regatta() }
+  expect races_like(edit app, Heat(4, :keen))
+}
+
+test "a regatta can be chosen at a single race's results, where Q still quits at once" {
+  var app = stranded()
+  app.obey(:switch_format)
+  expect app.regatta is none and app.quits_on(:quit)
+  app.obey(:confirm)
+  expect app.regatta == Regatta() and app.heat.race.surface.drops == 0
+}

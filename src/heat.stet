@@ -91,3 +91,10 @@ pub fn Heat.tick(edit self) {
 
   @race.tick()
 }
+
+// Lets the rivals race on at once, until the last of them is finished or out.
+pub fn Heat.run_to_end(edit self) {
+  require @own_boat().status is not :racing  // A player who never drops would never be out.
+
+  while not @race.is_over() { @tick() }
+}

@@ -237,7 +237,7 @@ fn with_patch(shade: film.Shade, look: Look) -> Heat {
     if is_in_patch { film.soap_for(shade) } else { 0 }
   })
 
-  Heat { ..Heat(3, :ruthless, look), race: race.race_on(water.water_of(soap), vec2(35.5, 28.5)) }
+  heat_of(race.race_on(water.water_of(soap), vec2(35.5, 28.5)), look)
 }
 
 fn next_drop(take rival: Pilot, seen: Film, boats: [Boat; race.boat_count], entry: Entry) -> Side {
@@ -302,4 +302,8 @@ test "the player is warned of the same thick soap on every terminal" {
   (shade, look) = (each(9, 10), each(Look.all))
   call = scoreboard.call(app.racing_in(with_patch(shade, look)))
   expect (call == "Thick soap. Find cleaner water") == (shade == 10)
+}
+
+pub fn heat_of(take under_way: Race, look: Look) -> Heat {
+  Heat { ..Heat(3, :ruthless, look), race: under_way }
 }

@@ -89,7 +89,7 @@ pub fn Race.next(self) -> Race {
       and identical(result.boats[entry], on_line(result.lanes[entry]))
   }
 
-  lined_up(arrays.map(@lanes, lane => (lane + 1) % boat_count), @surface)
+  lined_up(arrays.map(@lanes, lane => (lane + 1) % boat_count), copy @surface)
 }
 
 fn lined_up(lanes: [Entry; boat_count], take surface: Water) -> Race {

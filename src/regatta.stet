@@ -1,0 +1,28 @@
+// The record of a regatta: four heats on the same water.
+import ./race { Race }
+
+pub const heat_count = 4
+
+// The heats before the current one, just as they ended.
+pub type Regatta { pub readonly earlier: List<Race> }
+  claim @earlier.size < heat_count and every heat in @earlier { heat.is_over() }
+
+pub fn Regatta.new() -> Regatta { Regatta { earlier: [] } }
+
+// The number of the current heat, counting from 1.
+pub fn Regatta.heat_number(self) -> Int { @earlier.size + 1 }
+
+// The heats that count for points. The current one does once it has ended.
+pub fn Regatta.ended_heats(self, current: Race) -> List<Race> {
+  if current.is_over() { @earlier + [current] } else { @earlier }
+}
+
+pub fn Regatta.is_over(self, current: Race) -> Bool {
+  @heat_number() == heat_count and current.is_over()
+}
+
+pub fn Regatta.move_on_from(edit self, take current: Race) {
+  require current.is_over(), not @is_over(current)
+
+  @earlier.push(current)
+}
