@@ -15,7 +15,10 @@ pub type Phase =
   | paused(countdown_left: Size?)  // This is none once the race has started.
   | results                        // The rivals race on behind these, until they're done too.
 
-pub type Format = single_race | regatta
+pub table Format | title: Str {
+  single_race    | "single race"
+  regatta        | "regatta"
+}
 
 pub type Command =
   | drop(Side)

@@ -1,9 +1,11 @@
 // What each box says, and which one is open.
 import extra/tui { Run, Style }
-import ./app { App }
+import ./app { App, Format }
 import ./notice { Line, Notice, blank, keys, text }
 import ./pilot { Level }
+import ./points
 import ./race
+import ./regatta { Regatta }
 import ./scoreboard
 
 const bold = Style { bold: true }
@@ -12,22 +14,54 @@ const bold = Style { bold: true }
 pub fn open_box(app: App) -> Notice? {
   match app.phase {
     :title => title(app)
-    :paused(_) => Notice {
-      heading: "Paused",
-      lines: [keys(["Space carry on", "R start again", "Q quit"])],
-    }
-    :results => Notice {
-      heading: scoreboard.verdict(app.heat),
-      lines: scoreboard.results(app.heat) + [blank()] + next_race(app),
-    }
+    :paused(_) => paused(app)
+    :results => if app.regatta is some(regatta) { heat_results(app, regatta) } else { results(app) }
     :countdown(_) | :racing => none
   }
 }
 
-pub fn question() -> Notice {
+pub fn question(app: App) -> Notice {
   Notice {
-    heading: "Quit this race?",
+    heading: if app.regatta is none { "Quit this race?" } else { "Quit this regatta?" },
     lines: [keys(["Y quit", "N, Space, P, Esc or Enter carry on"])],
+  }
+}
+
+fn paused(app: App) -> Notice {
+  offered = if app.regatta is none {
+    keys(["Space carry on", "R start again", "Q quit"])
+  } else {
+    keys(["Space carry on", "Q quit"])
+  }
+
+  Notice { heading: "Paused", lines: [offered] }
+}
+
+fn results(app: App) -> Notice {
+  Notice {
+    heading: scoreboard.verdict(app.heat),
+    lines: scoreboard.results(app.heat) + [blank()] + next_race(app),
+  }
+}
+
+// The heat's times, and once it has ended, the table.
+fn heat_results(app: App, regatta: Regatta) -> Notice {
+  heading = "Heat {regatta.heat_number()}: {scoreboard.verdict(app.heat)}"
+  times = scoreboard.results(app.heat) + [blank()]
+  if not app.heat.race.is_over() {
+    return Notice { heading, lines: times + [keys(["Enter skip the wait", "Q quit"])] }
+  }
+
+  rows = points.table_of(regatta.ended_heats(app.heat.race))
+  lines = times + scoreboard.points_table(rows) + [blank()]
+  if not regatta.is_over(app.heat.race) {
+    next = "Enter start heat {regatta.heat_number() + 1}"
+    return Notice { heading, lines: lines + [keys([next, "Q quit"])] }
+  }
+
+  Notice {
+    heading: scoreboard.regatta_verdict(rows[0].entry),
+    lines: [text(heading)] + lines + next_race(app),
   }
 }
 
@@ -53,7 +87,8 @@ fn title(app: App) -> Notice {
 
 fn next_race(app: App) -> List<Line> {
   levels = Level.all.map(level => option("{Int(level) + 1} {level.name}", level == app.level))
-  [choice("Rivals:", levels), keys(["Enter race", "Q quit"])]
+  formats = Format.all.map(format => option(format.title, format == app.format))
+  [choice("Rivals:", levels), choice("M switches:", formats), keys(["Enter race", "Q quit"])]
 }
 
 fn choice(label: Str, options: [Run]) -> Line {

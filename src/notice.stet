@@ -47,7 +47,8 @@ fn Line.rows(self, columns: Size) -> List<List<Run>> {
   })
 }
 
-pub fn Notice.show(self, screen: (Size, Size)) {
+// A box that's covered isn't drawn, but keeps its page.
+pub fn Notice.show(self, screen: (Size, Size), is_covered: Bool = false) {
   // This keeps the first row in view. A dialog can scroll by itself, but won't say if there's more.
   ui.with_state(
     "notice",
@@ -55,7 +56,7 @@ pub fn Notice.show(self, screen: (Size, Size)) {
     u32(0),
     kept => kept.le32(0),
     (scroll, edit kept) => kept.put_le32(scroll),
-    (edit scroll) => @show_page(screen, edit scroll),
+    (edit scroll) => if not is_covered { @show_page(screen, edit scroll) },
   )
 }
 

@@ -8,33 +8,42 @@ import ./heat { Heat, name_of, player }
 import ./hull { Hull }
 import ./notice { Line }
 import ./picture
+import ./points { Row }
 import ./race { Boat, Entry }
+import ./regatta { heat_count }
 import ./sketch
 
 const places: [Str; race.boat_count] = ["1st", "2nd", "3rd", "4th"]
 
 const gauge_width = 20
+const bold = Style { bold: true }
 const muted = Style { dim: true }
 
 pub fn own_place(heat: Heat) -> Str { places[heat.race.place_of(player)] }
 
-// The player's lap, place, time and drops.
-pub fn top_line(heat: Heat) {
+// Which heat it is, if any, and the player's lap, place, time and drops.
+pub fn top_line(app: App, columns: Size) {
+  regatta = app.regatta else return line(own_runs(app.heat, "   "))
+
+  // On a narrow screen the gaps close up, so that the heat doesn't push the drops out of sight.
+  gap = if columns < 80 { " " } else { "   " }
+  number = Run { text: " Heat {regatta.heat_number()}/{heat_count}{gap[1..]}", style: bold }
+  line([number] + own_runs(app.heat, gap))
+}
+
+fn own_runs(heat: Heat, gap: Str) -> List<Run> {
   boat = heat.own_boat()
   ticks = if boat.status is :finished(tick) { tick } else { heat.race.ticks }
   filled = (boat.drops_left * gauge_width).ceil_div(race.drops_per_boat)
   spare = spare_drops(boat)
   style = Style { color: if spare < 0 { :red } else { :cyan } }
-  line([
-    Run {
-      text: " Lap {boat.lap()}/{race.laps}   {own_place(heat)}   ",
-      style: Style { bold: true },
-    },
-    Run { text: "{clock(ticks)}   Drops {boat.drops_left} " },
+  [
+    Run { text: " Lap {boat.lap()}/{race.laps}{gap}{own_place(heat)}{gap}", style: bold },
+    Run { text: "{clock(ticks)}{gap}Drops {boat.drops_left} " },
     Run { text: "█".repeat(filled), style },
     Run { text: "░".repeat(gauge_width - filled), style: muted },
     Run { text: if spare < 0 { " {-spare} short" } else { " {spare} to spare" }, style },
-  ])
+  ]
 }
 
 // How many more drops a boat has than if it had spent them evenly along the course.
@@ -91,6 +100,46 @@ pub fn results(heat: Heat) -> List<Line> {
 pub fn verdict(heat: Heat) -> Text {
   if heat.own_boat().status is :stranded { return "Out of soap" }
   if heat.race.standings()[0] == player { "You win!" } else { "You came {own_place(heat)}" }
+}
+
+pub fn regatta_verdict(winner: Entry) -> Text {
+  if winner == player { "You win the regatta!" } else { "{name_of(winner)} wins the regatta" }
+}
+
+// Each boat's points for each heat and its total, and then how any ties were broken.
+pub fn points_table(rows: [Row]) -> List<Line> {
+  numbers = List.filled_by(heat_count, at => "  {at + 1}").join("")
+  var lines: List<Line> = [notice.text("     Heat{numbers}  Total", muted)]
+  for place, row in rows {
+    cells = List.filled_by(heat_count, at => if row.points.get(at) is some(won) {
+      "  {won}"
+    } else {
+      "  -"
+    })
+
+    runs: List<Run> = [
+      Run { text: "{places[place]}  " },
+      name_run(row.entry),
+      Run { text: cells.join("") },
+      Run { text: "{row.total}".pad_start(7), style: bold },
+    ]
+    lines.push(Line { phrases: [runs] })
+  }
+
+  for at in 1..rows.size {
+    if tie_note(rows[at - 1], rows[at]) is some(note) { lines.push(notice.text(note)) }
+  }
+
+  lines
+}
+
+fn tie_note(above: Row, below: Row) -> Text? {
+  reason = match try points.tie_break(above, below) {
+    :heats_won => "heats won, {above.wins} to {below.wins}"
+    :latest_heat => "place in heat {above.points.size}, {places[above.latest_place]} to {places[below.latest_place]}"
+  }
+
+  "Tie: {name_of(above.entry)} above {name_of(below.entry)} on {reason}"
 }
 
 fn outcome(boat: Boat) -> Text {

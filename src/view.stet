@@ -24,6 +24,7 @@ table command_for(key: Key) -> Command? {
   :char('1')                        => :choose(:gentle)
   :char('2')                        => :choose(:keen)
   :char('3')                        => :choose(:ruthless)
+  :char('m' | 'M')                  => :switch_format
   :enter                            => :confirm
   :escape or :char(' ' | 'p' | 'P') => :pause
   :char('r' | 'R')                  => :restart
@@ -47,7 +48,7 @@ pub fn show(edit app: App) {
   if app.is_running() and ui.every("tick", 1s / race.ticks_per_second) { app.tick() }
 
   ui.with_size((columns, rows) => {
-    scoreboard.top_line(app.heat)
+    scoreboard.top_line(app, columns)
     ui.canvas((edit frame) => {
       match app.heat.look {
         :full_color | :color_256 => picture.draw(edit frame, app.heat)
@@ -59,8 +60,8 @@ pub fn show(edit app: App) {
 
     scoreboard.order_line(app.heat)
     scoreboard.key_line(app.heat.look)
-    if boxes.open_box(app) is some(box) { box.show((columns, rows)) }
-    if app.is_asking { boxes.question().show((columns, rows)) }
+    if boxes.open_box(app) is some(box) { box.show((columns, rows), is_covered: app.is_asking) }
+    if app.is_asking { boxes.question(app).show((columns, rows)) }
   })
 }
 

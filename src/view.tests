@@ -1,12 +1,14 @@
 // A Session runs the view with no terminal.
 import random
 import vectors { vec2 }
-import ./app { stranded }
+import ./app { after_heats, new_regatta, squander, stranded }
 import ./basin
 import ./current
 import ./film { Film }
 import ./heat
 import ./pilot { Pilot }
+import ./points { close_regatta, gold, moss, ruby, you }
+import ./water
 
 const left = "\x1b[D"
 const right = "\x1b[C"
@@ -72,6 +74,7 @@ test "at 40 by 12, the title says that there's more, and its pages name every ke
     "← or A drop on the left: push on and turn left",
     "→ or D drop on the right: push on and turn right",
     "Rivals: [1 gentle] 2 keen 3 ruthless",
+    "M switches: [single race] regatta",
     "Enter race Q quit",
   ] {
     expect words.contains(phrase)
@@ -392,4 +395,132 @@ test "without colors, the marks follow the shades that rivals see" {
   }
 
   expect marks.size >= 4
+}
+
+test "M switches between a single race and a regatta, wherever the level can be chosen" {
+  var game = game_of(each(App(1), stranded()))
+  expect game.screen().contains("[single race]") and game.play("m").contains("[regatta]")
+  expect game.play("M").contains("[single race]") and not game.screen().contains("[regatta]")
+  expect game.play("m\r").contains("Heat 1/4")
+}
+
+test "the top line of a regatta has the heat and the drops, even at 40 by 12" {
+  var wide = game_of(new_regatta()), narrow = game_of(new_regatta(), (40, 12))
+  expect wide.screen().starts_with(" Heat 1/4   Lap 1/3   1st   0:00.00   Drops 120 ")
+  expect wide.screen().contains(" 0 to spare")
+  expect narrow.screen().starts_with(" Heat 1/4 Lap 1/3 1st 0:00.00 Drops 120")
+}
+
+test "a heat is scored once it has ended, and the next starts on its water" {
+  set_time_limit(120s)
+  var game = game_of(App(3))
+  _ = game.play("m3\r")
+  squander(edit game.app)
+  expect game.screen().contains("0:35.75") and game.placed() == []
+  expect not game.screen().contains("Total") and game.screen().contains("Enter skip the wait")
+
+  is_skipped = each(false, true)
+  if is_skipped {
+    _ = game.play("\r")
+  } else {
+    while game.app.is_running() { game.app.tick() }
+  }
+
+  lines = game.box_lines()
+  for at, start in [
+    "1st  Moss  1:00.40", "2nd  Ruby  1:04.70", "3rd  Gold  1:20.35", "4th  You   out",
+  ] {
+    expect lines[at].starts_with(start)
+  }
+
+  expect lines[5..] == [
+    "Heat  1  2  3  4  Total",
+    "1st  Moss  5  -  -  -      5",
+    "2nd  Ruby  3  -  -  -      3",
+    "3rd  Gold  2  -  -  -      2",
+    "4th  You   0  -  -  -      0",
+    "",
+    "Enter start heat 2    Q quit",
+  ]
+  expect game.screen().contains("Heat 1/4") and game.session.next_timeout() is none
+
+  (table_screen, ended) = (game.screen(), game.app.heat.race)
+  expect ended.ticks == 1607 and ended.surface.drops == 464
+  expect 100 * water.soap_per_drop < ended.surface.soap.sum() < 102 * water.soap_per_drop
+  if not is_skipped { game.session.advance(60s) }
+  expect game.play("1mr") == table_screen
+
+  start = game.play("\r")
+  expect start.contains("Heat 2/4") and start.contains("0:00.00") and start.count(" 120") == 5
+  expect game.app.level == :ruthless
+  expect game.play("", 60).contains("Go!") and game.app.heat.race.surface == ended.surface
+}
+
+test "the final table names the winner and the tie-break, and Enter starts afresh" {
+  var game = game_of(after_heats(close_regatta()))
+  expect game.screen().contains("You win the regatta!") and game.screen().contains("Heat 4/4")
+  expect game.box_lines()[7..12] == [
+    "1st  You   5  0  5  2     12",
+    "2nd  Ruby  3  3  3  3     12",
+    "3rd  Gold  1  2  2  5     10",
+    "4th  Moss  2  5  1  1      9",
+    "Tie: You above Ruby on heats won, 2 to 0",
+  ]
+
+  expect game.play("\r").contains("Heat 1/4") and game.app.heat.race.surface.soap.sum() == 0
+  expect game.app.regatta?.ended_heats(game.app.heat.race) == []
+}
+
+test "the table shows each tie that the latest heat settled" {
+  var game =
+    game_of(after_heats([race.ended([you, ruby, moss, gold]), race.ended([ruby, you, gold, moss])]))
+  expect game.box_lines().filter(line => line.starts_with("Tie")) == [
+    "Tie: Ruby above You on place in heat 2, 1st to 2nd",
+    "Tie: Gold above Moss on place in heat 2, 3rd to 4th",
+  ]
+}
+
+test "the tallest table fits 80 by 24 in any look, and can all be read at 40 by 12" {
+  app = after_heats(List.filled(4, race.ended([], out: [moss, you, gold, ruby])), each(Look.all))
+  var game = game_of(app), narrow = game_of(app, (40, 12))
+  screen = game.screen()
+  expect screen.contains("Moss wins the regatta") and screen.count("Tie:") == 3
+  expect screen.contains("Enter race    Q quit") and screen.contains("Heat 4/4")
+  expect not screen.contains("Page") and not screen.contains("…")
+
+  read = narrow.pages().join(" ")
+  for word in game.box_lines().join(" ").words() { expect read.words().has(word) }
+}
+
+test "in a regatta's pause, R isn't offered and does nothing, and Q asks" {
+  var game = game_of(after_heats(close_regatta()[..1]))
+  _ = game.play("\r", 70)
+  paused = game.play(" ")
+  expect paused.contains("Heat 2/4") and game.box_lines() == ["Space carry on    Q quit"]
+  expect game.play("rqq", 20).contains("Quit this regatta?") and not game.session.has_quit()
+  expect game.play("n", 20) == paused
+}
+
+test "all through a regatta, Q stops the clock and asks, and a no goes back to the same page" {
+  set_time_limit(120s)
+  var app = new_regatta()
+  match each(0..6) {
+    0 => {}
+    1 => for _ in 0..70 { app.tick() }
+    2 => app.obey(:pause)
+    3 => squander(edit app)
+    4 => app = after_heats(close_regatta()[..1])
+    else => app = after_heats(close_regatta())
+  }
+
+  var game = game_of(app, (40, 12)), before = game.play(page_down)
+  for no in ["n", "N", " ", "p", "P", "\x1b", "\r"] {
+    asking = game.play("qQrm1ad" + page_up, 3)
+    expect asking.contains("Quit this regatta?") and asking.count("╭") == 1
+    expect game.session.next_timeout() is none
+    expect game.play(no) == before and not game.session.has_quit()
+  }
+
+  _ = game.play("qy")
+  expect game.session.has_quit()
 }
