@@ -170,3 +170,27 @@ test "a regatta can be chosen at a single race's results, where Q still quits at
   app.obey(:confirm)
   expect app.regatta == Regatta() and app.heat.race.surface.drops == 0
 }
+
+type Move = command(Command) | squander_drops | wait_a_second
+
+test "whatever is pressed, a regatta only moves on, and keeps its heats" (moves: [Move; 16]) {
+  set_time_limit(120s)
+  var app = after_heats(points.close_regatta()[..each(1..4)])
+  for move in moves {
+    record = app.regatta else panic("the regatta is gone")
+    if record.is_over(app.heat.race) { return }
+    scored = record.ended_heats(app.heat.race)
+    match move {
+      :command(command) => {
+        expect app.quits_on(command) == (app.is_asking and command is :yes)
+        app.obey(command)
+      }
+      :squander_drops => if not app.is_asking { squander(edit app) }
+      :wait_a_second => wait(edit app, 1)
+    }
+
+    now = app.regatta?.ended_heats(app.heat.race) else panic("the regatta is gone")
+    expect scored.size <= now.size <= scored.size + 1 and now[..scored.size] == scored
+    expect app.level == :ruthless
+  }
+}

@@ -133,6 +133,24 @@ test "a seed gives the same race with 256 colors as in full color" {
   for shown in ["0:30.05", "Ruby  54", "Moss  66", "Gold  77"] { expect text.contains(shown) }
 }
 
+test "a regatta's first heat is the single race of the same seed, and only it names a heat" {
+  set_time_limit(120s)
+  set_up(full_color)
+  keys = each("m3\r", "3\r")
+  Stdin.after(1s, keys)
+  text = screens_at([34075ms])[0].text()
+  for shown in ["0:30.05", "Ruby  54", "Moss  66", "Gold  77"] { expect text.contains(shown) }
+  expect if keys == "3\r" { not text.contains("Heat") } else { text.contains("Heat 1/4") }
+}
+
+test "in a regatta, Q in a pause asks, as does Alt+Q, and Y then exits with 0" {
+  set_up(full_color)
+  Stdin.after(1s, "m\r")
+  Stdin.after(2s, each(" rqq", "\x1bq"))
+  Stdin.after(3s, "y")
+  expect main() == 0 and Terminal.mode is :normal and Stdout.out.contains("Quit this regatta?")
+}
+
 // Each character of a row, with its style.
 fn characters(runs: [Run]) -> List<(Char, Style)> {
   runs.flat_map(run => run.text.char_list().map(mark => (mark, run.style)))
