@@ -5,6 +5,7 @@ import ./hull { Side }
 import ./pilot { Level }
 import ./race
 import ./regatta { Regatta }
+import ./water
 
 const countdown_ticks = 3 * race.ticks_per_second
 
@@ -45,17 +46,41 @@ pub type App {
   // The player is never left to watch: the results are up just when their boat is finished or out.
   claim (@phase is :results) == (@heat.race.boats[heat.player].status is not :racing)
   claim if @is_asking { @is_in_race() }
+  // All the soap that was dropped, in this heat or an earlier one, is on the water or has drained.
+  claim @heat.race.surface.soap.sum() + @heat.race.surface.drained
+    == (@drops_in_earlier_heats() + @heat.race.drops_spent()) * water.soap_per_drop
+
+spec fn App.drops_in_earlier_heats(self) -> Int {
+  if @regatta is some(regatta) { regatta.earlier.sum(ended => ended.drops_spent()) } else { 0 }
+}
 
 pub fn App.new(seed: Int, look: Look = :full_color) -> App {
   App { heat: Heat(seed, :gentle, look), seed }
 }
 
 pub fn App.obey(edit self, command: Command) {
-  // Only a drop in mid-race, or a new race, touches the heat.
+  // Only a drop in mid-race, a new race or heat, or a skipped wait touches the heat.
   claim identical(@heat, old @heat)
     or (old @phase is :racing and command is :drop(_) and identical(@heat.race, old @heat.race))
     or (old @phase is :title | :results and command is :confirm)
-    or (old @phase is :paused(_) and command is :restart)
+    or (old @phase is :paused(_) and command is :restart and old @regatta is none)
+
+  // Nothing throws away or changes an unfinished regatta. Enter only ends its heat as waiting would
+  // have, or else records the heat that has ended and lines up the next.
+  claim if old @regatta is some(before) and not before.is_over(old @heat.race) {
+    @regatta is some(after)
+      and @level == old @level
+      and @format == old @format
+      and if command is not :confirm or old @phase is not :results or old @is_asking {
+        identical(after, before) and identical(@heat.race, old @heat.race)
+      } else if not old @heat.race.is_over() {
+        identical(after, before) and @heat.has_run_to_end_from(old @heat)
+      } else {
+        identical(after.earlier, before.earlier + [old @heat.race])
+          and identical(@heat, (old @heat).next())
+          and @phase is :countdown(_)
+      }
+  }
 
   // Until the player's race is over, they can always stop the clock.
   claim if command is :pause | :quit and (old self).is_running() and old @phase is not :results {
@@ -81,11 +106,7 @@ pub fn App.obey(edit self, command: Command) {
 
   match (@phase, command) {
     (_, :choose(level)) if @can_choose() => @level = level
-    (_, :switch_format) if @can_choose() => @format = if @format is :single_race {
-      :regatta
-    } else {
-      :single_race
-    }
+    (_, :switch_format) if @can_choose() => @format = other_than(@format)
     (_, :confirm) if @can_choose() => @start()
     (:results, :confirm) => if @heat.race.is_over() {
       @start_next_heat()
@@ -100,6 +121,10 @@ pub fn App.obey(edit self, command: Command) {
     (:paused(held), :pause | :confirm) => @phase = resumed(held)
     else => {}
   }
+}
+
+fn other_than(format: Format) -> Format {
+  if format is :single_race { :regatta } else { :single_race }
 }
 
 fn resumed(countdown_left: Size?) -> Phase {
@@ -128,6 +153,13 @@ pub fn App.can_choose(self) -> Bool {
 
 // Starts what the player has chosen, on clean water.
 fn App.start(edit self) {
+  claim @heat.race.surface.soap.sum() == 0
+  claim if @format is :regatta {
+    @regatta is some(new) and new.earlier.is_empty()
+  } else {
+    @regatta is none
+  }
+
   @heat = Heat(@seed, @level, @heat.look)
   @regatta = if @format is :regatta { Regatta() } else { none }
   @seed += 1
@@ -135,6 +167,8 @@ fn App.start(edit self) {
 }
 
 fn App.start_next_heat(edit self) {
+  proved require @heat.race.is_over() and not @can_choose()
+
   edit regatta = @regatta else panic("a single race has no next heat")
   regatta.move_on_from(@heat.race)
   @heat = @heat.next()
@@ -162,6 +196,14 @@ pub fn App.tick(edit self) {
   }
 
   claim if (old self).is_in_race() { @is_in_race() or @heat.own_boat().status is not :racing }
+
+  // Waiting only lets the rivals race on. Once they're done, lingering changes nothing at all.
+  claim identical(@regatta, old @regatta)
+  claim if old @heat.race.is_over() {
+    identical(self, old self)
+  } else if old @phase is :results and not old @is_asking {
+    identical(@heat, heat.ticked(old @heat))
+  }
 
   if not @is_running() { return }
   if @phase is :countdown(left) {

@@ -94,7 +94,32 @@ pub fn Heat.tick(edit self) {
 
 // Lets the rivals race on at once, until the last of them is finished or out.
 pub fn Heat.run_to_end(edit self) {
-  require @own_boat().status is not :racing  // A player who never drops would never be out.
+  proved require @own_boat().status is not :racing  // One who never drops would never be out.
+  claim @has_run_to_end_from(old self)
 
-  while not @race.is_over() { @tick() }
+  while not @race.is_over() {
+    invariant @race.earlier_drops == old @race.earlier_drops
+    invariant @race.ticks >= old @race.ticks
+    invariant identical(self, waited(old self, @race.ticks - old @race.ticks))
+
+    @tick()
+  }
+}
+
+// Whether this is how the heat `before` would have ended, if the player had waited for it.
+pub spec fn Heat.has_run_to_end_from(self, before: Heat) -> Bool {
+  @race.is_over() and identical(self, waited(before, @race.ticks - before.race.ticks))
+}
+
+// The heat after so many ticks of waiting. It stands still once it's over.
+spec fn waited(heat: Heat, ticks: Int) -> Heat {
+  if ticks <= 0 { return heat }
+  before = waited(heat, ticks - 1)
+  if before.race.is_over() { before } else { ticked(before) }
+}
+
+// This is only for the claims.
+pub fn ticked(take heat: Heat) -> Heat {
+  heat.tick()
+  heat
 }

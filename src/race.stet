@@ -54,6 +54,11 @@ pub type Race {
     every entry in 0..boat_count { is_unmoved((old @boats)[entry], @boats[entry]) }
   }
 
+// How many drops the boats have paid for in this race.
+pub spec fn Race.drops_spent(self) -> Int {
+  boat_count * drops_per_boat - @boats.sum(boat => boat.drops_left)
+}
+
 spec fn is_unmoved(before: Boat, after: Boat) -> Bool {
   identical(after.hull, before.hull)
     and after.progress == before.progress
