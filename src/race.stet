@@ -271,6 +271,8 @@ pub fn Race.standings(self) -> List<Entry> {
 }
 
 pub fn Race.place_of(self, entry: Entry) -> Place {
+  claim @standings()[result] == entry
+
   @standings().find(entry) else panic("a boat has no place")
 }
 
