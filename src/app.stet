@@ -186,11 +186,8 @@ pub fn App.is_running(self) -> Bool {
 }
 
 pub fn App.tick(edit self) {
-  claim if not (old self).is_running() { identical(self, old self) }
-  claim if old @is_asking or old @phase is :title | :countdown(_) | :paused(_) {
-    identical(@heat, old @heat)
-  }
-
+  claim if old @is_asking or not (old self).is_running() { identical(self, old self) }
+  claim if old @phase is :title | :countdown(_) | :paused(_) { identical(@heat, old @heat) }
   claim if old @phase is :racing and not old @is_asking {
     @heat.race.ticks == old @heat.race.ticks + 1
   }
