@@ -20,11 +20,12 @@ terminal, or one plain character, blends several.
 |-|-|
 | ← or A | Drops soap on the left of the stern, which pushes you on and turns you left |
 | → or D | The same on the right |
-| 1, 2, 3 | Chooses gentle, keen or ruthless rivals, before a race |
-| Enter | Starts a race |
-| Space, P or Esc | Pauses. While paused, R starts a new race |
-| Page Up, Page Down | Scrolls a box that's too tall for the terminal |
-| Q | Quits. In the countdown or the race, it stops the clock and asks first |
+| 1, 2, 3 | Chooses gentle, keen or ruthless rivals, before a single race or a regatta |
+| M | Switches between a single race and a regatta, wherever the level can be chosen |
+| Enter | Starts a race or the next heat. In a regatta, it also skips the wait for the rivals |
+| Space, P or Esc | Pauses. While a single race is paused, R starts a new one |
+| Page Up, Page Down | Scrolls a box that's too tall for the terminal, which says so |
+| Q | Quits. In a countdown or a race, and all through a regatta, it stops the clock and asks first |
 | Y, N | Answers that. Space, P, Esc and Enter carry on too |
 | Ctrl-C | Quits at once |
 
@@ -32,6 +33,20 @@ You're the white boat, and the race goes counterclockwise. Tap left and right in
 straight, about twice a second. Dark blue water is clean, and pink is thick with soap. Everyone has
 120 drops and no refills, and the top line says whether yours will last. Ruby likes the short inside
 line, Moss goes looking for clean water, and Gold cuts in to foul whoever is behind.
+
+## A regatta
+Press M before you start, and you race four heats on the same water. The first is the race that a
+single race would have been. In each later one, every boat starts one lane farther out, and the
+outermost takes the innermost, so everyone has each lane once. You all get 120 drops for each heat,
+but nobody changes the water: what you foul in one heat is still there at the next "Go!".
+
+Finishers get 5, 3, 2 and 1 points, and a boat that's out gets none. Boats rank by their total, then
+by heats won, and then by their place in the latest heat. The table says which ties were broken, and
+how.
+
+A heat counts once its last boat is finished or out. If you're done before that, watch the rivals
+race on, or press Enter to skip to the same result. The water then stands still, and Enter starts
+the next heat. M and the level keys do nothing until the final table, and R does nothing at all.
 
 ## What's proved
 Each of these is followed by where its proof stops.
@@ -69,13 +84,27 @@ Each of these is followed by where its proof stops.
 - **Waiting.** The game is at its results just when the player is finished or out. The race stands
   still during the title, the countdown and a pause. The player can always pause the countdown or
   their race. That it carries on afterward, and that the rivals all come to an end, are only tested.
-- **Quitting.** In the countdown or the race, a request to quit stops the clock and asks. No number
-  of those and of drops quits, and only a yes to the question does. A no carries on from the same
-  moment. At the title, in an ordinary pause and at the results, a request quits at once. Which key
-  means which, and that the program then exits, are only tested.
+- **Quitting.** In a countdown or a race, and anywhere in a regatta, a request to quit stops the
+  clock and asks. No number of those and of drops quits, and only a yes to the question does. A no
+  leaves the game just as it was. At the title, and in a single race's pause and results, a request
+  quits at once. Which key means which, that a box keeps its page, and that the program then exits,
+  are only tested.
+- **A regatta's water.** It starts clean. All the soap that the boats have dropped, in any of its
+  heats, is on the water or has been drained. Nothing changes the water from the end of a heat to
+  the end of the next countdown.
+- **Heats.** Until the fourth has ended, no command throws a regatta away, restarts a heat or
+  changes the level. Each heat is recorded once, as it ended, and counts only from then. Skipping
+  the wait gives just the heat that waiting would have, and lingering afterward changes nothing.
+  Each later heat has the same rivals, with every boat one lane farther out. That the first is the
+  single race of the same draw, and that a skip comes to an end, are only tested.
+- **Points.** For the heats that it's given, the table has each boat once, with 5, 3, 2 or 1 for
+  each finish and 0 for being out, and only a finisher wins a heat. It's in order of total, heats
+  won and place in the latest heat. Finishing sooner always earns more. That the box shows this
+  table, its winner and its tie-breaks is only tested.
 
 ## What else is only tested
-That races can be won, the levels, the draw of lanes, and the screen and its keys.
+That races can be won, the levels, the draw of lanes, and the screen and its keys. That includes
+which boats the results give a place, the side in a wrong-way call, and how boxes wrap and page.
 
 ## What's checked at run time
 Indexes and sums that the compiler couldn't prove safe, and that a boat's position and heading are
