@@ -98,7 +98,6 @@ pub fn Heat.run_to_end(edit self) {
   claim @has_run_to_end_from(old self)
 
   while not @race.is_over() {
-    invariant @race.earlier_drops == old @race.earlier_drops
     invariant @race.ticks >= old @race.ticks
     invariant identical(self, waited(old self, @race.ticks - old @race.ticks))
 

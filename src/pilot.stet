@@ -40,7 +40,11 @@ pub fn Pilot.new(temper: Temper, level: Level, rng: random.Rng) -> Pilot {
 }
 
 // The same pilot, back at the start. Its timing goes on varying, so no two heats are alike.
-pub fn Pilot.restarted(self) -> Pilot { Pilot(@temper, @level, @rng) }
+pub fn Pilot.restarted(self) -> Pilot {
+  claim result.temper == @temper and result.level == @level
+
+  Pilot(@temper, @level, @rng)
+}
 
 // The side to release a drop from in this tick, if any.
 pub fn Pilot.decide(edit self, seen: Film, boats: [Boat; race.boat_count], entry: Entry) -> Side? {
