@@ -111,16 +111,11 @@ pub fn points_table(rows: [Row]) -> List<Line> {
   numbers = List.filled_by(heat_count, at => "  {at + 1}").join("")
   var lines: List<Line> = [notice.text("     Heat{numbers}  Total", muted)]
   for place, row in rows {
-    cells = List.filled_by(heat_count, at => if row.points.get(at) is some(won) {
-      "  {won}"
-    } else {
-      "  -"
-    })
-
+    cells = row.points.map(won => "  {won}").join("") + "  -".repeat(heat_count - row.points.size)
     runs: List<Run> = [
       Run { text: "{places[place]}  " },
       name_run(row.entry),
-      Run { text: cells.join("") },
+      Run { text: cells },
       Run { text: "{row.total}".pad_start(7), style: bold },
     ]
     lines.push(Line { phrases: [runs] })
@@ -136,7 +131,8 @@ pub fn points_table(rows: [Row]) -> List<Line> {
 fn tie_note(above: Row, below: Row) -> Text? {
   reason = match try points.tie_break(above, below) {
     :heats_won => "heats won, {above.wins} to {below.wins}"
-    :latest_heat => "place in heat {above.points.size}, {places[above.latest_place]} to {places[below.latest_place]}"
+    :latest_heat => "place in heat {above.points.size}, "
+      + "{places[above.latest_place]} to {places[below.latest_place]}"
   }
 
   "Tie: {name_of(above.entry)} above {name_of(below.entry)} on {reason}"
