@@ -1,5 +1,4 @@
 // The rules of a race, which are the same for every boat, whoever steers it.
-import arrays
 import ./basin { Point }
 import ./hull { Hull, Side }
 import ./water { Water }
@@ -94,7 +93,9 @@ pub fn Race.next(self) -> Race {
       and identical(result.boats[entry], on_line(result.lanes[entry]))
   }
 
-  lined_up(arrays.map(@lanes, lane => (lane + 1) % boat_count), copy @surface)
+  var lanes = copy @lanes
+  for edit lane in lanes { lane = (lane + 1) % boat_count }
+  lined_up(lanes, copy @surface)
 }
 
 fn lined_up(lanes: [Entry; boat_count], take surface: Water) -> Race {
