@@ -1,7 +1,7 @@
 # Notes
 
 ## Open questions
-None.
+- Should T leave an unfinished regatta without asking? Its ticket says that T goes to the title from any pause and any box of results, but rule 11 lets only Y or Ctrl-C throw such a regatta away. The rule is kept: there, T asks "Quit this regatta?", and Y goes to the title.
 
 ## Rules that must always hold
 1. Soap leaves the water only through the drain, and gets into it only as a boat's drop.
@@ -15,6 +15,8 @@ None.
 9. All through a regatta, every bit of soap dropped in any heat is on the water or has gone down the drain.
 10. Each heat is scored once, from how it ended. Skipping the wait or lingering over a box never changes a time, a point or the water.
 11. Nothing but Y to the question, or Ctrl-C, throws away an unfinished regatta.
+12. A slip onto T never disturbs a countdown or a race that I'm steering.
+13. Nothing of what I left for the title reaches the next start: no soap, no points and no waiting key.
 
 ## Other rules
 - A drop turns the boat toward its own side.
@@ -23,10 +25,13 @@ None.
 - A faint trace of soap may stay for good, where the flow is weakest. Each single race and each regatta starts on clean water.
 - A key that finds the dropper full always falls. The dropper then takes a quarter of a second to fill. The last key pressed meanwhile is kept, and released when it's full.
 - Drops are ignored during the countdown and a pause. A pause holds the countdown too.
-- In a single race or its countdown, Q stops the clock as a pause does, and asks "Quit this race?". Y quits, with exit status 0. N, Space, P, Esc or Enter carries on from the same moment. Q again, R and the steering keys do nothing there, and Y and N do nothing elsewhere.
+- In a single race or its countdown, Q stops the clock as a pause does, and asks "Quit this race?". Y quits, with exit status 0. N, Space, P, Esc or Enter carries on from the same moment. Q again, R, T and the steering keys do nothing there, and Y and N do nothing elsewhere.
 - At the title, and in a single race's pause and results, Q quits at once, even if M has chosen a regatta for next. Ctrl-C does so everywhere.
 - From a regatta's first countdown through its final table, Q stops the clock and asks "Quit this regatta?", with the same answers, even if M has chosen a single race for next. A no goes back to the same moment, the same box and the same page of it, and does nothing else.
-- Alt with a letter counts as Esc and then that letter, since a terminal sends both the same way. So in a single race, Alt+Q pauses and then quits without asking. In a regatta it asks.
+- Every pause and every box of results offers "T title". In a single race, and at a regatta's final table, T goes there at once. It does nothing at the title, in a countdown or while I'm racing.
+- In the pauses and results of an unfinished regatta, T stops the clock and asks "Quit this regatta?", as Q does, but Y then goes to the title. The box says which Y will do, and neither Q nor T changes that once it's up.
+- After T, the title is as it is when the game opens, on its first page, but with the level and the choice of M that I last set. Going there uses up no draw, and the boats behind it stand in the lanes of the next start.
+- Alt with a letter counts as Esc and then that letter, since a terminal sends both the same way. So in a single race, Alt+Q pauses and then quits without asking, and Alt+T pauses and then goes to the title. In an unfinished regatta both ask.
 - With 256 colors, the film's 16 shades are 16 different colors, each lighter than the last, from dark blue to pink, with no green or grey. All four boats stand out on each, and the key shows the same colors.
 - In plain characters, the shades that share a mark all count as the middle one, both to the rivals and where a character blends cells. The warning of thick soap comes at the same soap on every terminal.
 - Lanes are drawn by lot, and the outer ones start slightly ahead.
