@@ -28,6 +28,7 @@ pub type Command =
   | confirm
   | pause
   | restart
+  | go_to_title
   | quit
   | yes
   | no
@@ -114,6 +115,7 @@ pub fn App.obey(edit self, command: Command) {
       @heat.run_to_end()
     }
     (:paused(_), :restart) if @regatta is none => @start()
+    (:paused(_) | :results, :go_to_title) if not @has_unfinished_regatta() => @go_to_title()
     (:racing, :drop(side)) => @heat.ask_for_drop(side)
     (:countdown(left), :pause) => @phase = :paused(left)
     (:racing, :pause) => @phase = :paused(none)
@@ -149,6 +151,15 @@ spec fn App.is_in_race(self) -> Bool { @regatta is not none or @phase is :countd
 // Whether the player can choose what to race next, and start it.
 pub fn App.can_choose(self) -> Bool {
   if @regatta is some(regatta) { regatta.is_over(@heat.race) } else { @phase is :title | :results }
+}
+
+fn App.has_unfinished_regatta(self) -> Bool {
+  @regatta is some(regatta) and not regatta.is_over(@heat.race)
+}
+
+// Opens the game afresh at the next draw. Only the player's choices are carried over.
+fn App.go_to_title(edit self) {
+  self = App { ..App(@seed, @heat.look), level: @level, format: @format }
 }
 
 // Starts what the player has chosen, on clean water.

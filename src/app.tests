@@ -65,7 +65,7 @@ test "the rivals finish behind the results, and the next race starts on clean wa
 }
 
 // Whether the next ten seconds of the app's race, after its countdown, are those of `expected`.
-fn races_like(edit app: App, take expected: Heat) -> Bool {
+pub fn races_like(edit app: App, take expected: Heat) -> Bool {
   wait(edit app, 13)
   for _ in 0..10 * race.ticks_per_second { expected.tick() }
   app.heat.race.boats == expected.race.boats

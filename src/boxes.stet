@@ -29,7 +29,7 @@ pub fn question(app: App) -> Notice {
 
 fn paused(app: App) -> Notice {
   offered = if app.regatta is none {
-    keys(["Space carry on", "R start again", "Q quit"])
+    keys(["Space carry on", "R start again", "Q quit", "T title"])
   } else {
     keys(["Space carry on", "Q quit"])
   }
@@ -88,7 +88,13 @@ fn title(app: App) -> Notice {
 fn next_race(app: App) -> List<Line> {
   levels = Level.all.map(level => option("{Int(level) + 1} {level.name}", level == app.level))
   formats = Format.all.map(format => option(format.title, format == app.format))
-  [choice("Rivals:", levels), choice("M switches:", formats), keys(["Enter race", "Q quit"])]
+  offered = if app.phase is :title {
+    keys(["Enter race", "Q quit"])
+  } else {
+    keys(["Enter race", "Q quit", "T title"])
+  }
+
+  [choice("Rivals:", levels), choice("M switches:", formats), offered]
 }
 
 fn choice(label: Str, options: [Run]) -> Line {

@@ -151,6 +151,35 @@ test "in a regatta, Q in a pause asks, as does Alt+Q, and Y then exits with 0" {
   expect main() == 0 and Terminal.mode is :normal and Stdout.out.contains("Quit this regatta?")
 }
 
+test "the race after T is the first race of the next seed, however often T is pressed" {
+  set_time_limit(120s)
+  set_up(full_color)
+  if each(false, true) {
+    Env.arguments = ["--seed", "4"]
+    Stdin.after(17s, "3\r")
+  } else {
+    for (time, keys) in [(1s, "3\r"), (14s, " "), (15s, "t"), (16s, "tt"), (17s, "\r")] {
+      Stdin.after(time, keys)
+    }
+  }
+
+  text = screens_at([50075ms])[0].text()
+  for shown in ["0:30.05", "Gold  58", "Moss  77", "Ruby  79", "You  120"] {
+    expect text.contains(shown)
+  }
+}
+
+test "T does nothing in a countdown, in a race or at the question" {
+  set_time_limit(120s)
+  set_up(full_color)
+  for (time, keys) in [(1s, "3\r"), (2020ms, "t"), (9020ms, "T"), (12s, "qtn")] {
+    Stdin.after(time, keys)
+  }
+
+  text = screens_at([34075ms])[0].text()
+  for shown in ["0:30.05", "Ruby  54", "Moss  66", "Gold  77"] { expect text.contains(shown) }
+}
+
 // Each character of a row, with its style.
 fn characters(runs: [Run]) -> List<(Char, Style)> {
   runs.flat_map(run => run.text.char_list().map(mark => (mark, run.style)))

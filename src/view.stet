@@ -28,6 +28,7 @@ table command_for(key: Key) -> Command? {
   :enter                            => :confirm
   :escape or :char(' ' | 'p' | 'P') => :pause
   :char('r' | 'R')                  => :restart
+  :char('t' | 'T')                  => :go_to_title
   :char('q' | 'Q')                  => :quit
   :char('y' | 'Y')                  => :yes
   :char('n' | 'N')                  => :no

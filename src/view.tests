@@ -1,7 +1,7 @@
 // A Session runs the view with no terminal.
 import random
 import vectors { vec2 }
-import ./app { after_heats, new_regatta, squander, stranded }
+import ./app { after_heats, new_regatta, races_like, squander, stranded }
 import ./basin
 import ./current
 import ./film { Film }
@@ -485,7 +485,7 @@ test "the tallest table fits 80 by 24 in any look, and can all be read at 40 by 
   var game = game_of(app), narrow = game_of(app, (40, 12))
   screen = game.screen()
   expect screen.contains("Moss wins the regatta") and screen.count("Tie:") == 3
-  expect screen.contains("Enter race    Q quit") and screen.contains("Heat 4/4")
+  expect screen.contains("Enter race    Q quit    T title") and screen.contains("Heat 4/4")
   expect not screen.contains("Page") and not screen.contains("…")
 
   read = narrow.pages().join(" ")
@@ -523,4 +523,90 @@ test "all through a regatta, Q stops the clock and asks, and a no goes back to t
 
   _ = game.play("qy")
   expect game.session.has_quit()
+}
+
+// The boats' names, from the island outward.
+fn Game.lanes(self) -> Text {
+  entries: List<race.Entry> = [you, ruby, moss, gold]
+  entries.sorted_by(entry => @app.heat.race.lanes[entry]).map(heat.name_of).join(", ")
+}
+
+// Whether the screen is, to the last color, that of a game just opened with this seed and these
+// keys.
+fn Game.looks_just_opened(edit self, seed: Int, keys: Str) -> Bool {
+  var fresh = game_of(App(seed))
+  _ = fresh.play(keys)
+  @frame().runs() == fresh.frame().runs()
+}
+
+test "T goes from a pause to the title, where the boats stand in the lanes of the next start" {
+  set_time_limit(120s)
+  var game = game_of(App(3))
+  _ = game.play("3\r")
+  for _ in 0..260 { game.app.tick() }
+  expect game.play(" ").contains("T title") and game.screen().contains("0:10.00")
+
+  title = game.play(each("t", "T"))
+  expect title.contains("[3 ruthless]") and title.contains("[single race]")
+  expect title.contains("0:00.00   Drops 120") and not title.contains("T title")
+  expect game.looks_just_opened(4, "3") and game.lanes() == "Ruby, Gold, Moss, You"
+
+  expect game.play("tT") == title
+  expect game.play("\r").contains("Ready... 3") and game.lanes() == "Ruby, Gold, Moss, You"
+}
+
+test "T leaves a paused countdown, only a start uses up a draw, and Q then quits at once" {
+  var game = game_of(App(3))
+  expect game.play("\r", 10).contains("Ready") and game.play(" ").contains("T title")
+  _ = game.play("t\r t")
+  expect game.looks_just_opened(5, "") and game.lanes() == "You, Gold, Ruby, Moss"
+  _ = game.play("q")
+  expect game.session.has_quit()
+}
+
+test "T leaves the results while the rivals race on, and keeps what was chosen there" {
+  set_time_limit(120s)
+  var game = game_of(App(3))
+  _ = game.play("3\r")
+  squander(edit game.app)
+  expect game.screen().contains("0:35.75") and game.screen().contains("T title")
+  expect game.app.is_running()
+
+  title = game.play("2mt")
+  expect title.contains("[2 keen]") and title.contains("[regatta]") and not title.contains("Heat")
+  expect game.play("", 20) == title and game.session.next_timeout() is none
+  expect game.looks_just_opened(4, "2m")
+
+  expect game.play("\r").contains("Heat 1/4") and game.app.heat.race.surface.soap.sum() == 0
+  expect races_like(edit game.app, heat.Heat(4, :keen))
+}
+
+test "T leaves the final table at once, and none of its points reach the next regatta" {
+  var game = game_of(after_heats(close_regatta()))
+  expect game.screen().contains("T title")
+  title = game.play("t")
+  expect title.contains("[regatta]") and not title.contains("Heat")
+  expect game.looks_just_opened(4, "3m")
+
+  var quitter = game_of(game.app)
+  _ = quitter.play("q")
+  expect quitter.session.has_quit()
+
+  expect game.play("\r").contains("Heat 1/4") and game.lanes() == "Ruby, Gold, Moss, You"
+  expect game.app.regatta?.ended_heats(game.app.heat.race) == []
+}
+
+test "a key that was waiting doesn't fall in the race after the title" {
+  var game = game_of(App(3))
+  _ = game.play("\r", 60)
+  _ = game.play("ada", each(0, 1))
+  expect game.play(" t\r", 80).contains("0:01.00   Drops 120")
+}
+
+test "T goes to the title's first page, and the next race is still in plain characters" {
+  var game = game_of(App(3, :plain), (40, 12)), fresh = game_of(App(4, :plain), (40, 12))
+  expect game.pages().size > 1
+  for keys in each<List<Text>>(["\r", " ", "t"], ["\r t"]) { _ = game.play(keys) }
+  expect game.screen() == fresh.screen() and game.screen().contains("Page Down shows more")
+  expect game.play("\r", 70) == fresh.play("\r", 70) and not game.screen().contains("▀")
 }
