@@ -33,12 +33,15 @@ pub type Command =
   | yes
   | no
 
+// Where a yes to the question leads.
+pub type Exit = out_of_program | to_title
+
 pub type App {
   pub readonly heat: Heat,
   pub readonly regatta: Regatta? = none,  // The one that the heat is part of.
   pub readonly phase: Phase = :title,
   // Whether to quit. The question holds everything else as it was, so a no has nothing to restore.
-  pub readonly is_asking: Bool = false,
+  pub readonly question: Exit? = none,
   // What the player has chosen for the next start.
   pub readonly level: Level = :gentle,
   pub readonly format: Format = :single_race,
@@ -46,7 +49,7 @@ pub type App {
 }
   // The player is never left to watch: the results are up just when their boat is finished or out.
   claim (@phase is :results) == (@heat.race.boats[heat.player].status is not :racing)
-  claim if @is_asking { @is_in_race() }
+  claim if @is_asking() { @is_in_race() }
   // All the soap that was dropped, in this heat or an earlier one, is on the water or has drained.
   claim @heat.race.surface.soap.sum() + @heat.race.surface.drained
     == (@drops_in_earlier_heats() + @heat.race.drops_spent()) * water.soap_per_drop
@@ -72,7 +75,7 @@ pub fn App.obey(edit self, command: Command) {
     @regatta is some(after)
       and @level == old @level
       and @format == old @format
-      and if command is not :confirm or old @phase is not :results or old @is_asking {
+      and if command is not :confirm or old @phase is not :results or old @question is not none {
         identical(after, before) and identical(@heat.race, old @heat.race)
       } else if not old @heat.race.is_over() {
         identical(after, before) and @heat.has_run_to_end_from(old @heat)
@@ -93,15 +96,20 @@ pub fn App.obey(edit self, command: Command) {
 
   // The question holds the moment at which it was asked, and only an answer ends it.
   claim if command is :quit and (old self).is_in_race() {
-    identical(self, App { ..old self, is_asking: true })
+    identical(self, App { ..old self, question: :out_of_program })
   }
 
-  claim if old @is_asking {
-    identical(self, App { ..old self, is_asking: command is not :no | :pause | :confirm })
+  claim if old @question is not none {
+    if command is :no | :pause | :confirm {
+      identical(self, App { ..old self, question: none })
+    } else {
+      identical(self, old self)
+    }
   }
 
-  if @is_asking {
-    if command is :no | :pause | :confirm { @is_asking = false }
+  if @question is some(exit) {
+    if command is :no | :pause | :confirm { @question = none }
+    if command is :yes and exit is :to_title { @go_to_title() }
     return
   }
 
@@ -115,11 +123,15 @@ pub fn App.obey(edit self, command: Command) {
       @heat.run_to_end()
     }
     (:paused(_), :restart) if @regatta is none => @start()
-    (:paused(_) | :results, :go_to_title) if not @has_unfinished_regatta() => @go_to_title()
+    (:paused(_) | :results, :go_to_title) => if @has_unfinished_regatta() {
+      @question = :to_title
+    } else {
+      @go_to_title()
+    }
     (:racing, :drop(side)) => @heat.ask_for_drop(side)
     (:countdown(left), :pause) => @phase = :paused(left)
     (:racing, :pause) => @phase = :paused(none)
-    (_, :quit) if @asks_before_quitting() => @is_asking = true
+    (_, :quit) if @asks_before_quitting() => @question = :out_of_program
     (:paused(held), :pause | :confirm) => @phase = resumed(held)
     else => {}
   }
@@ -135,11 +147,17 @@ fn resumed(countdown_left: Size?) -> Phase {
 
 // Whether a command ends the program.
 pub fn App.quits_on(self, command: Command) -> Bool {
-  claim if @is_in_race() { result == (@is_asking and command is :yes) }
+  claim if @is_in_race() {
+    result == (@question is some(:out_of_program) and command is :yes)
+  }
+
   claim if not @is_in_race() { result == (command is :quit) }
 
-  if @is_asking { command is :yes } else { command is :quit and not @asks_before_quitting() }
+  if @question is some(exit) { return command is :yes and exit is :out_of_program }
+  command is :quit and not @asks_before_quitting()
 }
+
+pub fn App.is_asking(self) -> Bool { @question is not none }
 
 fn App.asks_before_quitting(self) -> Bool {
   @regatta is not none or @phase is :countdown(_) | :racing
@@ -188,7 +206,7 @@ fn App.start_next_heat(edit self) {
 
 // Whether time passes.
 pub fn App.is_running(self) -> Bool {
-  if @is_asking { return false }
+  if @is_asking() { return false }
   match @phase {
     :title | :paused(_) => false
     :countdown(_) | :racing => true
@@ -197,9 +215,9 @@ pub fn App.is_running(self) -> Bool {
 }
 
 pub fn App.tick(edit self) {
-  claim if old @is_asking or not (old self).is_running() { identical(self, old self) }
+  claim if old @question is not none or not (old self).is_running() { identical(self, old self) }
   claim if old @phase is :title | :countdown(_) | :paused(_) { identical(@heat, old @heat) }
-  claim if old @phase is :racing and not old @is_asking {
+  claim if old @phase is :racing and old @question is none {
     @heat.race.ticks == old @heat.race.ticks + 1
   }
 
@@ -209,7 +227,7 @@ pub fn App.tick(edit self) {
   claim identical(@regatta, old @regatta)
   claim if old @heat.race.is_over() {
     identical(self, old self)
-  } else if old @phase is :results and not old @is_asking {
+  } else if old @phase is :results and old @question is none {
     identical(@heat, heat.ticked(old @heat))
   }
 

@@ -101,6 +101,16 @@ pub fn after_heats(heats: [race.Race], look: Look = :full_color) -> App {
   App { ..new_regatta(look), heat: latest, regatta: record, phase: :results }
 }
 
+// An unfinished regatta at each kind of pause or results, for a `moment` from 0 to 4.
+pub fn held_regatta(moment: Int) -> App {
+  var app = if moment == 0 { new_regatta() } else { after_heats(points.close_regatta()[..3]) }
+  if moment >= 2 { app.obey(:confirm) }
+  if moment == 3 { wait(edit app, 4) }
+  if moment == 4 { squander(edit app) }
+  if app.phase is not :results { app.obey(:pause) }
+  app
+}
+
 test "the first heat is the very race that a single race would have been" {
   var app = new_regatta()
   expect app.regatta?.heat_number() == 1 and races_like(edit app, Heat(3, :ruthless))
@@ -173,19 +183,25 @@ test "a regatta can be chosen at a single race's results, where Q still quits at
 
 type Move = command(Command) | squander_drops | wait_a_second
 
-test "whatever is pressed, a regatta only moves on, and keeps its heats" (moves: [Move; 16]) {
+test "short of a yes, a regatta only moves on, and keeps its heats" (moves: [Move; 16]) {
   set_time_limit(120s)
-  var app = after_heats(points.close_regatta()[..each(1..4)])
+  var app = after_heats(points.close_regatta()[..each(1..4)]), was_asked_by_t = false
   for move in moves {
     record = app.regatta else panic("the regatta is gone")
     if record.is_over(app.heat.race) { return }
     scored = record.ended_heats(app.heat.race)
     match move {
       :command(command) => {
-        expect app.quits_on(command) == (app.is_asking and command is :yes)
+        is_yes = app.is_asking() and command is :yes
+        expect app.quits_on(command) == (is_yes and not was_asked_by_t)
+        if not app.is_asking() { was_asked_by_t = command is :go_to_title }
         app.obey(command)
+        if is_yes and was_asked_by_t {
+          expect app.phase is :title and app.regatta is none
+          return
+        }
       }
-      :squander_drops => if not app.is_asking { squander(edit app) }
+      :squander_drops => if not app.is_asking() { squander(edit app) }
       :wait_a_second => wait(edit app, 1)
     }
 

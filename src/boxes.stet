@@ -1,6 +1,6 @@
 // What each box says, and which one is open.
 import extra/tui { Run, Style }
-import ./app { App, Format }
+import ./app { App, Exit, Format }
 import ./notice { Line, Notice, blank, keys, text }
 import ./pilot { Level }
 import ./points
@@ -20,10 +20,11 @@ pub fn open_box(app: App) -> Notice? {
   }
 }
 
-pub fn question(app: App) -> Notice {
+pub fn question(app: App, exit: Exit) -> Notice {
+  yes = if exit is :to_title { "Y quit to the title" } else { "Y quit" }
   Notice {
     heading: if app.regatta is none { "Quit this race?" } else { "Quit this regatta?" },
-    lines: [keys(["Y quit", "N, Space, P, Esc or Enter carry on"])],
+    lines: [keys([yes, "N, Space, P, Esc or Enter carry on"])],
   }
 }
 
@@ -31,7 +32,7 @@ fn paused(app: App) -> Notice {
   offered = if app.regatta is none {
     keys(["Space carry on", "R start again", "Q quit", "T title"])
   } else {
-    keys(["Space carry on", "Q quit"])
+    keys(["Space carry on", "Q quit", "T title"])
   }
 
   Notice { heading: "Paused", lines: [offered] }
@@ -49,14 +50,14 @@ fn heat_results(app: App, regatta: Regatta) -> Notice {
   heading = "Heat {regatta.heat_number()}: {scoreboard.verdict(app.heat)}"
   times = scoreboard.results(app.heat) + [blank()]
   if not app.heat.race.is_over() {
-    return Notice { heading, lines: times + [keys(["Enter skip the wait", "Q quit"])] }
+    return Notice { heading, lines: times + [keys(["Enter skip the wait", "Q quit", "T title"])] }
   }
 
   rows = points.table_of(regatta.ended_heats(app.heat.race))
   lines = times + scoreboard.points_table(rows) + [blank()]
   if not regatta.is_over(app.heat.race) {
     next = "Enter start heat {regatta.heat_number() + 1}"
-    return Notice { heading, lines: lines + [keys([next, "Q quit"])] }
+    return Notice { heading, lines: lines + [keys([next, "Q quit", "T title"])] }
   }
 
   Notice {

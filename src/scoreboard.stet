@@ -148,7 +148,7 @@ fn outcome(boat: Boat) -> Text {
 
 // What the player most needs to be told now, if anything.
 pub fn call(app: App) -> Text? {
-  if app.is_asking { return none }
+  if app.is_asking() { return none }
   if app.phase is :countdown(left) { return "Ready... {left.ceil_div(race.ticks_per_second)}" }
   if app.phase is not :racing { return none }
 

@@ -61,8 +61,8 @@ pub fn show(edit app: App) {
 
     scoreboard.order_line(app.heat)
     scoreboard.key_line(app.heat.look)
-    if boxes.open_box(app) is some(box) { box.show((columns, rows), is_covered: app.is_asking) }
-    if app.is_asking { boxes.question(app).show((columns, rows)) }
+    if boxes.open_box(app) is some(box) { box.show((columns, rows), is_covered: app.is_asking()) }
+    if app.question is some(exit) { boxes.question(app, exit).show((columns, rows)) }
   })
 }
 
@@ -75,7 +75,7 @@ fn put_signs(edit frame: Frame, app: App) {
     frame.put(column, (frame.rows - 1) / 2, " {text} ", style)
   }
 
-  if app.phase is :countdown(_) and not app.is_asking {
+  if app.phase is :countdown(_) and not app.is_asking() {
     (column, row) = view.character_at(app.heat.own_boat().hull.position - vec2(3.0, 0.0))
     frame.put(column - 5, row, "You >", style)
   }

@@ -1,7 +1,7 @@
 // A Session runs the view with no terminal.
 import random
 import vectors { vec2 }
-import ./app { after_heats, new_regatta, races_like, squander, stranded }
+import ./app { after_heats, held_regatta, new_regatta, races_like, squander, stranded }
 import ./basin
 import ./current
 import ./film { Film }
@@ -293,6 +293,7 @@ test "every line of every box can be read on a screen of any height, or a narrow
     ([:confirm, :pause], "Q quit"),
     ([:confirm, :quit], "Y quit"),
     ([:confirm], "Q quit"),
+    ([:switch_format, :confirm, :pause, :go_to_title], "Y quit to the title"),
   )
   for command in commands { app.obey(command) }
   while app.is_running() and app.phase is not :results {
@@ -440,7 +441,7 @@ test "a heat is scored once it has ended, and the next starts on its water" {
     "3rd  Gold  2  -  -  -      2",
     "4th  You   0  -  -  -      0",
     "",
-    "Enter start heat 2    Q quit",
+    "Enter start heat 2    Q quit    T title",
   ]
   expect game.screen().contains("Heat 1/4") and game.session.next_timeout() is none
 
@@ -496,7 +497,8 @@ test "in a regatta's pause, R isn't offered and does nothing, and Q asks" {
   var game = game_of(after_heats(close_regatta()[..1]))
   _ = game.play("\r", 70)
   paused = game.play(" ")
-  expect paused.contains("Heat 2/4") and game.box_lines() == ["Space carry on    Q quit"]
+  expect paused.contains("Heat 2/4")
+  expect game.box_lines() == ["Space carry on    Q quit    T title"]
   expect game.play("rqq", 20).contains("Quit this regatta?") and not game.session.has_quit()
   expect game.play("n", 20) == paused
 }
@@ -609,4 +611,38 @@ test "T goes to the title's first page, and the next race is still in plain char
   for keys in each<List<Text>>(["\r", " ", "t"], ["\r t"]) { _ = game.play(keys) }
   expect game.screen() == fresh.screen() and game.screen().contains("Page Down shows more")
   expect game.play("\r", 70) == fresh.play("\r", 70) and not game.screen().contains("▀")
+}
+
+test "in an unfinished regatta, T stops the clock and asks, and a no goes back to the same page" {
+  set_time_limit(120s)
+  var game = game_of(held_regatta(each(0..=4)), (40, 12)), before = game.play(page_down)
+  for no in ["n", "N", " ", "p", "P", "\x1b", "\r"] {
+    asking = game.play("tTqrm1ad" + page_up, 3)
+    expect asking.contains("Quit this regatta?") and asking.contains("Y quit to the title")
+    expect game.session.next_timeout() is none
+    expect game.play(no) == before and not game.session.has_quit()
+  }
+}
+
+test "T and then Y leaves an unfinished regatta for the title, and nothing of it comes along" {
+  set_time_limit(120s)
+  var game = game_of(held_regatta(each(0..=4)))
+  expect game.screen().contains("T title") and not game.screen().contains("Page")
+  _ = game.play(each("ty", "TY"))
+  expect game.looks_just_opened(4, "3m") and not game.session.has_quit()
+
+  expect game.play("\r").contains("Heat 1/4") and game.app.regatta?.earlier == []
+  expect races_like(edit game.app, heat.Heat(4, :ruthless))
+}
+
+test "T doesn't change the question that Q asked, so Y still quits" {
+  var game = game_of(held_regatta(each(0, 1))), asking = game.play("q")
+  expect game.play("t") == asking and not asking.contains("title")
+  _ = game.play("y")
+  expect game.session.has_quit()
+}
+
+test "T does nothing in a regatta's countdown or its racing" {
+  var game = game_of(new_regatta()), before = game.play("", each(0, 70))
+  expect game.play("ty") == before and game.app.is_running()
 }
