@@ -50,6 +50,9 @@ pub type App {
   // The player is never left to watch: the results are up just when their boat is finished or out.
   claim (@phase is :results) == (@heat.race.boats[heat.player].status is not :racing)
   claim if @is_asking() { @is_in_race() }
+  claim if @question is some(:to_title) { @phase is :paused(_) | :results }
+  // However the title was reached, nothing is left there of an earlier race.
+  claim if @phase is :title { @regatta is none and @is_fresh() }
   // All the soap that was dropped, in this heat or an earlier one, is on the water or has drained.
   claim @heat.race.surface.soap.sum() + @heat.race.surface.drained
     == (@drops_in_earlier_heats() + @heat.race.drops_spent()) * water.soap_per_drop
@@ -58,20 +61,39 @@ spec fn App.drops_in_earlier_heats(self) -> Int {
   if @regatta is some(regatta) { regatta.earlier.sum(ended => ended.drops_spent()) } else { 0 }
 }
 
+// Whether the water is clean, the clock is at zero, nobody has spent a drop and no key is waiting.
+spec fn App.is_fresh(self) -> Bool {
+  @heat.race.surface.soap.sum() == 0
+    and @heat.race.ticks == 0
+    and not @heat.has_key_waiting()
+    and every boat in @heat.race.boats { boat.drops_left == 120 }
+}
+
+// T works in a pause or at the results. In an unfinished regatta, it takes a yes as well.
+spec fn App.goes_to_title_on(self, command: Command) -> Bool {
+  if @question is some(exit) { return exit is :to_title and command is :yes }
+  command is :go_to_title
+    and @phase is :paused(_) | :results
+    and if @regatta is some(regatta) { regatta.earlier.size == 3 and @heat.race.is_over() }
+}
+
 pub fn App.new(seed: Int, look: Look = :full_color) -> App {
   App { heat: Heat(seed, :gentle, look), seed }
 }
 
 pub fn App.obey(edit self, command: Command) {
-  // Only a drop in mid-race, a new race or heat, or a skipped wait touches the heat.
+  // Only a drop in mid-race, a new race or heat, a skipped wait or the title touches the heat.
   claim identical(@heat, old @heat)
     or (old @phase is :racing and command is :drop(_) and identical(@heat.race, old @heat.race))
     or (old @phase is :title | :results and command is :confirm)
     or (old @phase is :paused(_) and command is :restart and old @regatta is none)
+    or (old self).goes_to_title_on(command)
 
-  // Nothing throws away or changes an unfinished regatta. Enter only ends its heat as waiting would
-  // have, or else records the heat that has ended and lines up the next.
-  claim if old @regatta is some(before) and not before.is_over(old @heat.race) {
+  // Nothing but a yes to the question throws away or changes an unfinished regatta. Enter only ends
+  // its heat as waiting would have, or else records the heat that has ended and lines up the next.
+  claim if old @regatta is some(before)
+      and not before.is_over(old @heat.race)
+      and not (old @question is some(:to_title) and command is :yes) {
     @regatta is some(after)
       and @level == old @level
       and @format == old @format
@@ -95,7 +117,7 @@ pub fn App.obey(edit self, command: Command) {
   claim if (old self).is_in_race() and command is :quit | :drop(_) { @is_in_race() }
 
   // The question holds the moment at which it was asked, and only an answer ends it.
-  claim if command is :quit and (old self).is_in_race() {
+  claim if command is :quit and (old self).is_in_race() and old @question is none {
     identical(self, App { ..old self, question: :out_of_program })
   }
 
@@ -103,8 +125,34 @@ pub fn App.obey(edit self, command: Command) {
     if command is :no | :pause | :confirm {
       identical(self, App { ..old self, question: none })
     } else {
-      identical(self, old self)
+      identical(self, old self) or (old self).goes_to_title_on(command)
     }
+  }
+
+  // A slip onto T never disturbs a countdown or a race. Nor does T do anything at the title.
+  claim if command is :go_to_title and old @phase is :title | :countdown(_) | :racing {
+    identical(self, old self)
+  }
+
+  // Elsewhere it leads to the title, or asks. Only the choices are kept, and no draw is used up.
+  claim if (old self).goes_to_title_on(command) {
+    identical(self, App {
+      ..App(old @seed, old @heat.look),
+      level: old @level,
+      format: old @format,
+    })
+  } else if command is :go_to_title
+      and old @phase is :paused(_) | :results
+      and old @question is none {
+    identical(self, App { ..old self, question: :to_title })
+  }
+
+  // Nothing of what was left reaches a start from the title: no soap, no points and no waiting key.
+  claim if old @phase is :title and command is :confirm {
+    identical(@heat, Heat(old @seed, old @level, old @heat.look))
+      and @phase is :countdown(_)
+      and @is_fresh()
+      and if @regatta is some(new) { new.earlier.is_empty() }
   }
 
   if @question is some(exit) {
@@ -182,6 +230,7 @@ fn App.go_to_title(edit self) {
 
 // Starts what the player has chosen, on clean water.
 fn App.start(edit self) {
+  proved require not @is_asking()
   claim @heat.race.surface.soap.sum() == 0
   claim if @format is :regatta {
     @regatta is some(new) and new.earlier.is_empty()
@@ -196,7 +245,7 @@ fn App.start(edit self) {
 }
 
 fn App.start_next_heat(edit self) {
-  proved require @heat.race.is_over() and not @can_choose()
+  proved require @heat.race.is_over() and not @can_choose() and not @is_asking()
 
   edit regatta = @regatta else panic("a single race has no next heat")
   regatta.move_on_from(@heat.race)

@@ -55,6 +55,8 @@ pub fn Heat.film(self) -> Film { Film(@race.surface).shown_in(@look) }
 
 pub fn Heat.own_boat(self) -> Boat { @race.boats[player] }
 
+pub spec fn Heat.has_key_waiting(self) -> Bool { @falling is not none or @kept is not none }
+
 pub fn Heat.ask_for_drop(edit self, side: Side) {
   is_dropper_free = @own_boat().can_release() and @falling is none and @kept is none
   if is_dropper_free { @falling = side } else { @kept = side }
