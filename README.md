@@ -25,8 +25,9 @@ terminal, or one plain character, blends several.
 | Enter | Starts a race or the next heat. In a regatta, it also skips the wait for the rivals |
 | Space, P or Esc | Pauses. While a single race is paused, R starts a new one |
 | Page Up, Page Down | Scrolls a box that's too tall for the terminal, which says so |
+| T | Goes back to the title, from a pause or the results. In an unfinished regatta, it asks first |
 | Q | Quits. In a countdown or a race, and all through a regatta, it stops the clock and asks first |
-| Y, N | Answers that. Space, P, Esc and Enter carry on too |
+| Y, N | Answers either question. Space, P, Esc and Enter carry on too |
 | Ctrl-C | Quits at once |
 
 You're the white boat, and the race goes counterclockwise. Tap left and right in turn to go
@@ -47,6 +48,7 @@ how.
 A heat counts once its last boat is finished or out. If you're done before that, watch the rivals
 race on, or press Enter to skip to the same result. The water then stands still, and Enter starts
 the next heat. M and the level keys do nothing until the final table, and R does nothing at all.
+To give a regatta up and choose again, press T in a pause or after a heat, and then Y.
 
 ## What's proved
 Each of these is followed by where its proof stops.
@@ -89,14 +91,22 @@ Each of these is followed by where its proof stops.
   leaves the game just as it was. At the title, and in a single race's pause and results, a request
   quits at once. Which key means which, that a box keeps its page, and that the program then exits,
   are only tested.
+- **The title.** From a pause or the results, a request for the title leads there at once, except in
+  an unfinished regatta, where it stops the clock and takes a yes. The game is then as if just
+  opened at the next draw, with the same level, kind of race and colors. A start from the title
+  takes that draw, with clean water, 120 drops each, no points and no waiting key. A request changes
+  nothing at the title, in a countdown, in the player's race or at a question. That T is the key,
+  that the boxes offer it, that the title is on its first page, and that its lanes are the next
+  start's at every level, are only tested.
 - **A regatta's water.** It starts clean. All the soap that the boats have dropped, in any of its
   heats, is on the water or has been drained. Nothing changes the water from the end of a heat to
   the end of the next countdown.
-- **Heats.** Until the fourth has ended, no command throws a regatta away, restarts a heat or
-  changes the level. Each heat is recorded once, as it ended, and counts only from then. Skipping
-  the wait gives just the heat that waiting would have, and lingering afterward changes nothing.
-  Each later heat has the same rivals, with every boat one lane farther out. That the first is the
-  single race of the same draw, and that a skip comes to an end, are only tested.
+- **Heats.** Until the fourth has ended, only a yes to the question throws a regatta away, and no
+  command restarts a heat or changes the level. Each heat is recorded once, as it ended, and counts
+  only from then. Skipping the wait gives just the heat that waiting would have, and lingering
+  afterward changes nothing. Each later heat has the same rivals, with every boat one lane farther
+  out. That the first is the single race of the same draw, and that a skip comes to an end, are only
+  tested.
 - **Points.** For the heats that it's given, the table has each boat once, with 5, 3, 2 or 1 for
   each finish and 0 for being out, and only a finisher wins a heat. It's in order of total, heats
   won and place in the latest heat. Finishing sooner always earns more. That the box shows this
