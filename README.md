@@ -51,70 +51,71 @@ the next heat. M and the level keys do nothing until the final table, and R does
 To give a regatta up and choose again, press T in a pause or after a heat, and then Y.
 
 ## What's proved
-Each of these is followed by where its proof stops.
+The proofs are about the game behind the screen. For all of the rules below, it's only tested that
+each key does its job and that the screen shows what the game holds. The rules also leave out two
+things:
 
-- **Soap.** All the soap ever dropped is on the water or has been drained. Spreading and the tap's
-  flow lose none, and all that counts as drained came from the drain's cells. Which cells those are,
-  and that the basin mostly clears, are only tested.
-- **Thrust.** A film that's even under a hull pulls it neither ahead, sideways nor round. In a race,
-  a boat is moved only by that pull and by shoves, in the same way whatever its place or status. How
-  a pull or a shove becomes motion is only tested, and so is that coasting, walls and shoves add no
-  speed.
-- **Fouled water.** As a drop lands, it adds no more to the pull ahead on soapier water than on
-  cleaner water, if none of it lands under the bow. Added soap always takes some tension from clean
-  water, and none from saturated water. That a drop misses the bow is only tested. So is what it
-  does as it spreads, which is less on fouled water overall, but not for every drop.
-- **Drops.** Every boat starts with the same number. A release costs that boat one and the others
-  none, lands at its stern, and works just when the boat is racing, has a drop left and has had a
-  quarter of a second to refill. Every drop on the water was paid for, and falls only for the
-  player's waiting key or that rival's own choice. That a key isn't lost, repeated or taken for the
-  other side is only tested.
-- **Rivals.** In every tick, they're shown the film of the race's own water, and the boats, as they
-  were before anyone's drop. Their code isn't handed the water itself. In plain characters, two
-  shades are alike to them just when they have the same mark, and only the cleanest shade has clean
-  water's mark. That each terminal gets the right picture, that the screen draws the same film,
-  that its 16 colors differ, and that rivals choose good routes from it, are only tested.
-- **Finishing.** A boat is finished just when it has three laps of progress, and is timed in that
-  tick. It's out just when it's short of that six seconds after its last drop. Neither result
-  changes later. Progress follows the boat's place on the lap, forward or back. Working out that
-  place from its position, and that boats start behind the line, are only tested.
-- **Standings.** They list each boat once: finishers by their time, and in the same tick by how far
-  they're past the line, and then the rest by their progress.
-- **Staying afloat.** A boat whose middle is on the water stays so after a step of up to three cells
-  each way, or after a shove between boats that are at least a tenth of a cell apart. That boats
-  start on the water and never go that fast, and shoves between closer boats, are only tested.
-- **Waiting.** The game is at its results just when the player is finished or out. The race stands
-  still during the title, the countdown and a pause. The player can always pause the countdown or
-  their race. That it carries on afterward, and that the rivals all come to an end, are only tested.
-- **Quitting.** In a countdown or a race, and anywhere in a regatta, a request to quit stops the
-  clock and asks. No number of those and of drops quits, and only a yes to the question does. A no
-  leaves the game just as it was. At the title, and in a single race's pause and results, a request
-  quits at once. Which key means which, that a box keeps its page, and that the program then exits,
-  are only tested.
-- **The title.** From a pause or the results, a request for the title leads there at once, except in
-  an unfinished regatta, where it stops the clock and takes a yes. The game is then as if just
-  opened at the next draw, with the same level, kind of race and colors. A start from the title
-  takes that draw, with clean water, 120 drops each, no points and no waiting key. A request changes
-  nothing at the title, in a countdown, in the player's race or at a question. That T is the key,
-  that the boxes offer it, that the title is on its first page, and that its lanes are the next
-  start's at every level, are only tested.
-- **A regatta's water.** It starts clean. All the soap that the boats have dropped, in any of its
-  heats, is on the water or has been drained. Nothing changes the water from the end of a heat to
-  the end of the next countdown.
+- Ctrl-C, or closing the terminal, ends the game at any time, and nothing is saved.
+- Alt with a letter counts as Esc and then that letter. So in a single race, Alt+Q, Alt+R and Alt+T
+  pause, and then leave the race without asking.
+
+### Water and boats
+- **Soap.** All the soap ever dropped is on the water, or has left through the drain. Where the
+  drain lies, and that the basin mostly clears, are only tested.
+- **Thrust.** An even film under a boat neither pulls nor turns it. Only the water's pull and shoves
+  from other boats drive it, in the same way whether it's first, last, finished or out. How those
+  become motion is only tested, and so is that coasting, walls and shoves add no speed.
+- **Fouled water.** As a drop lands, it pushes no harder on soapier water than on cleaner water, so
+  long as it misses the bow. That it does miss is only tested. So is its push as it spreads, which
+  is less on fouled water overall, but not for every drop.
+- **Drops.** Every boat starts with the same number, and pays one for each that falls. A boat can
+  drop just when it's racing, has a drop left and has had a quarter of a second to refill. A drop
+  falls only for your key or a rival's own choice, and lands at that boat's stern. Where the stern
+  is, and that your key isn't lost or repeated, are only tested.
+- **Staying afloat.** The middle of a boat stays on the water, if it moves at most three cells each
+  way in a twentieth of a second, and isn't shoved by a boat within a tenth of a cell. That boats
+  start on the water and never go that fast, and such close shoves, are only tested.
+
+### A race
+- **Rivals.** They're shown the boats and the film's shades, and never the exact soap. None sees
+  another's drop early. In plain characters, they can tell two shades apart just when the marks
+  differ, and only the cleanest shade looks like clean water. How soap becomes a shade is only
+  tested. So is their sailing, which has a known bug, in REVIEWS.md.
+- **Finishing.** A boat finishes, and is timed, just when it has gone three laps. Going backward
+  counts against it. It's out if it hasn't finished six seconds after its last drop. Neither result
+  changes later. Working out how far round a boat is from where it floats, and that boats start
+  behind the line, are only tested.
+- **Standings.** Each boat is listed once. Finishers come first, by their time, and on equal times
+  by how far they're past the line. The rest follow by how far they've got.
+- **Waiting.** The results come up just when you're finished or out. You can always pause a
+  countdown or your race, and nothing moves in a pause, in a countdown or at the title. That the
+  race carries on afterward, and that every rival ends up finished or out, are only tested.
+- **Quitting.** In a countdown, while you're racing and all through a regatta, Q stops the clock and
+  asks. Only a yes then quits, however often you press Q or steer, and a no leaves the game as it
+  was. At the title, and in a single race's pause and results, Q quits at once.
+- **The title.** T goes there from a pause or the results. In an unfinished regatta, it stops the
+  clock and needs a yes first. Anywhere else it does nothing. Your level and kind of race are kept,
+  and the next start has clean water, 120 drops each, no points and no waiting key. T uses up no
+  draw of lanes. That each start uses one, that no other key does, and that the title shows the next
+  start's lanes, are only tested.
+
+### A regatta
+- **Its water.** It starts clean. All the soap from every heat is on the water or has been drained.
+  Nothing changes the water from the end of a heat to the next "Go!".
 - **Heats.** Until the fourth has ended, only a yes to the question throws a regatta away, and no
-  command restarts a heat or changes the level. Each heat is recorded once, as it ended, and counts
-  only from then. Skipping the wait gives just the heat that waiting would have, and lingering
-  afterward changes nothing. Each later heat has the same rivals, with every boat one lane farther
-  out. That the first is the single race of the same draw, and that a skip comes to an end, are only
-  tested.
-- **Points.** For the heats that it's given, the table has each boat once, with 5, 3, 2 or 1 for
-  each finish and 0 for being out, and only a finisher wins a heat. It's in order of total, heats
-  won and place in the latest heat. Finishing sooner always earns more. That the box shows this
-  table, its winner and its tie-breaks is only tested.
+  key restarts a heat or changes the level. After that, Enter or T leaves the final table without
+  asking. Each heat counts once, as it ended. Skipping the wait gives the same result as waiting,
+  and lingering afterward changes nothing. Each later heat has the same rivals, with every boat
+  moved on by one lane. Where the lanes lie, and that the first heat is the single race of the same
+  draw, are only tested.
+- **Points.** The table has each boat once, with 5, 3, 2 or 1 for each finish and 0 for being out.
+  Finishing sooner always earns more, and only a finisher wins a heat. Boats rank by their total,
+  then by heats won, and then by their place in the latest heat.
 
 ## What else is only tested
-That races can be won, the levels, the draw of lanes, and the screen and its keys. That includes
-which boats the results give a place, the side in a wrong-way call, and how boxes wrap and page.
+That races can be won, the levels, the draw of lanes, and all of the screen. That includes which
+picture each terminal gets, that the film's 16 colors differ, which boats the results give a place,
+the side in a wrong-way call, the notes on ties, and how boxes wrap and page.
 
 ## What's checked at run time
 Indexes and sums that the compiler couldn't prove safe, and that a boat's position and heading are
