@@ -45,3 +45,59 @@ These do as README.md or NOTES.md says, but could hurt a player.
   the open question in NOTES.md. It works as described there, and is the safer choice.
 - **On a small terminal, the rivals see more of the film than the player.** At 40 by 12 the basin
   has nine rows of characters, while they still read all 40 rows of cells.
+
+## 2027-01-09, a second review, at 508223a
+I looked where the first review didn't, and found two more bugs, both on particular terminals. I
+found no panic and no race without an end. The first review's bug is still there.
+
+### What I tried
+- **The built program:** on a terminal that stalls, or takes 1 to 100 KB a second; under about 60
+  settings of TERM, COLORTERM, TMUX and NO_COLOR; with pipes for its input and output; and at 40 to
+  64 columns. Also other terminals' codes for keys, an arrow that arrives in two parts, and a heat
+  left running for 11 minutes, in which the clock kept time and memory stayed under 4 MB.
+- **28,782 heats of regattas, through a caller that isn't committed:** about half in plain
+  characters, with a player who steers well, stops partway or spends every drop at once. All ended,
+  at the latest by 4:30. In all four heats, rivals at a higher level were faster on average, and
+  Ruby kept nearest the island. The longest that a rival went without a drop was 44 seconds.
+- **Fouled water, left for an hour of the game's time:** after ten minutes only the faintest shade
+  was left, as NOTES.md says.
+
+### Bug: on a stalled or very slow terminal, the race runs on unseen, and can't be paused
+Both inputs are at 80 by 24 in full color, with `--seed 3`, then 3 and Enter. I ran the built
+program on a pseudo-terminal, and held back the reading of its output, as a bad link would.
+
+1. **Input:** at 0:02, the terminal takes no output for 80 seconds. Press Space 3 seconds into that.
+   **What it did:** it paused only when the terminal came back, at 1:21.55. All three rivals had
+   finished by then. Q also left the clock running, in a stall of 20 seconds. In a regatta, the
+   same stall costs a heat that can't be restarted.
+2. **Input:** from 0:02, the terminal takes 4,000 bytes a second.
+   **What it did:** the clock ran at about nine tenths of full speed, and the frames jumped from
+   0:02.15 to 0:05.70, 0:09.15 and 0:12.80. At 11,520 bytes a second it ran at three quarters, in
+   jumps of up to 2 seconds. At 50,000 it slowed to a quarter, as it should. So here, the slower
+   the terminal, the faster the race.
+
+**The right answer:** the clock stays near 0:02 in the first, and crawls in the second. NOTES.md
+says "On a terminal that can't keep up, the whole race slows down, and its clock with it", and
+README.md says "You can always pause a countdown or your race". The test "on a slow terminal, the
+race slows down and skips nothing" doesn't catch this.
+
+### Bug: a 256-color terminal whose TERM begins with "screen" gets plain characters
+**Input:** `env -u TMUX TERM=screen-256color tmp/main --seed 3`, at 80 by 24 with NO_COLOR unset.
+Press 3 and Enter. It's the same with `screen.xterm-256color`, and with COLORTERM=truecolor. Those
+names are what a player has in GNU screen, or over ssh from a tmux that uses them.
+
+**What it did:** it drew the six plain marks, and so ran another race. At 0:30.05, Ruby had 56 drops
+left, Moss 73 and Gold 78.
+
+**The right answer:** the picture in color, with 54, 66 and 77 drops, as with `xterm-256color`.
+`tput colors` says 256 for both names, and README.md says "With 256 colors, the film has the same 16
+shades, and a seed gives the same race". Setting TMUX to any word brings the colors back.
+
+### For the owner to decide
+- **A narrow terminal cuts off the lines above and below the basin.** At 40 by 12, a size that the
+  ticket uses, there's no "to spare" or "short", no 4th boat and no key to the film. At 46 columns
+  the 3rd boat's 120 drops read "Moss 12", with no sign of a cut. README.md says that the top line
+  tells whether your drops will last, and NOTES.md that these lines give every boat's place. But
+  README.md also advises 80 by 24, where it all fits.
+- **An arrow key that arrives in two parts pauses the race.** With 0.1 s between its Esc and the
+  rest, as a poor link might leave, ← paused and dropped nothing. With 0.02 s it worked.
