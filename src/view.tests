@@ -646,3 +646,28 @@ test "T does nothing in a regatta's countdown or its racing" {
   var game = game_of(new_regatta()), before = game.play("", each(0, 70))
   expect game.play("ty") == before and game.app.is_running()
 }
+
+test "one Enter too many after the last heat asks, and only Y then leaves the final table" {
+  set_time_limit(120s)
+  var game = game_of(App(3)), final_table = ""
+  _ = game.play("3m\r")
+  for number in 1..=4 {
+    expect game.screen().contains("Heat {number}/4")
+    squander(edit game.app)
+    expect game.screen().contains("Enter skip the wait")
+    final_table = game.play("\r", 3)
+    _ = game.play("\r")
+  }
+
+  expect game.screen().contains("Leave this table?") and game.screen().contains("Y race")
+  for _ in 0..21 { _ = game.play("\r") }
+  expect game.screen() == final_table and final_table.contains("wins the regatta")
+  expect game.box_lines().has("4th  You   0  0  0  0      0")
+
+  expect game.play("\rqt1").contains("Leave this table?") and not game.session.has_quit()
+  expect game.play("n") == final_table and final_table.contains("[3 ruthless]")
+
+  expect game.play("2\ry").contains("Heat 1/4") and game.lanes() == "Ruby, Gold, Moss, You"
+  expect game.app.heat.race.surface.soap.sum() == 0 and game.app.regatta?.earlier == []
+  expect races_like(edit game.app, heat.Heat(4, :keen))
+}
