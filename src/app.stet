@@ -69,6 +69,11 @@ spec fn App.is_fresh(self) -> Bool {
     and every boat in @heat.race.boats { boat.drops_left == 120 }
 }
 
+// Whether all four heats of a regatta have ended.
+spec fn App.is_at_final_table(self) -> Bool {
+  @regatta is some(regatta) and regatta.earlier.size == 3 and @heat.race.is_over()
+}
+
 // T works in a pause or at the results. In an unfinished regatta, it takes a yes as well.
 spec fn App.goes_to_title_on(self, command: Command) -> Bool {
   if @question is some(exit) { return exit is :to_title and command is :yes }
@@ -106,6 +111,12 @@ pub fn App.obey(edit self, command: Command) {
           and identical(@heat, (old @heat).next())
           and @phase is :countdown(_)
       }
+  }
+
+  // A regatta's result stays until the player means to leave it, by T or by a yes to a question.
+  claim if (old self).is_at_final_table()
+      and not (if old @question is none { command is :go_to_title } else { command is :yes }) {
+    identical(@regatta, old @regatta) and identical(@heat, old @heat) and @phase is :results
   }
 
   // Until the player's race is over, they can always stop the clock.
