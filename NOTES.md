@@ -1,8 +1,5 @@
 # Notes
 
-## Open questions
-- Should T leave an unfinished regatta without asking? Its ticket says that T goes to the title from any pause and any box of results, but rule 11 lets only Y or Ctrl-C throw such a regatta away. The rule is kept: there, T asks "Quit this regatta?", and Y goes to the title.
-
 ## Rules that must always hold
 1. Soap leaves the water only through the drain, and gets into it only as a boat's drop.
 2. Only a difference in soap around my hull pulls my boat. An even film gives no thrust, however thick it is.
@@ -17,6 +14,7 @@
 11. Nothing but Y to the question, or Ctrl-C, throws away an unfinished regatta.
 12. A slip onto T never disturbs a countdown or a race that I'm steering.
 13. Nothing of what I left for the title reaches the next start: no soap, no points and no waiting key.
+14. No number of presses of Enter throws away a regatta's final table.
 
 ## Other rules
 - A drop turns the boat toward its own side.
@@ -30,6 +28,7 @@
 - From a regatta's first countdown through its final table, Q stops the clock and asks "Quit this regatta?", with the same answers, even if M has chosen a single race for next. A no goes back to the same moment, the same box and the same page of it, and does nothing else.
 - Every pause and every box of results offers "T title". In a single race, and at a regatta's final table, T goes there at once. It does nothing at the title, in a countdown or while I'm racing.
 - In the pauses and results of an unfinished regatta, T stops the clock and asks "Quit this regatta?", as Q does, but Y then goes to the title. The box says which Y will do, and neither Q nor T changes that once it's up.
+- At a regatta's final table, Enter asks "Leave this table?", and Y starts what I've chosen. A no goes back to the same table and page, and does nothing else. Other keys do what they do under the other questions.
 - After T, the title is as it is when the game opens, on its first page, but with the level and the choice of M that I last set. Going there uses up no draw, and the boats behind it stand in the lanes of the next start.
 - Alt with a letter counts as Esc and then that letter, since a terminal sends both the same way. So in a single race, Alt+Q pauses and then quits without asking, and Alt+T pauses and then goes to the title. In an unfinished regatta both ask.
 - With 256 colors, the film's 16 shades are 16 different colors, each lighter than the last, from dark blue to pink, with no green or grey. All four boats stand out on each, and the key shows the same colors.

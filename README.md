@@ -22,12 +22,12 @@ terminal, or one plain character, blends several.
 | → or D | The same on the right |
 | 1, 2, 3 | Chooses gentle, keen or ruthless rivals, before a single race or a regatta |
 | M | Switches between a single race and a regatta, wherever the level can be chosen |
-| Enter | Starts a race or the next heat. In a regatta, it also skips the wait for the rivals |
+| Enter | Starts a race or the next heat. In a regatta, it also skips the wait for the rivals. At the final table, it asks first |
 | Space, P or Esc | Pauses. While a single race is paused, R starts a new one |
 | Page Up, Page Down | Scrolls a box that's too tall for the terminal, which says so |
 | T | Goes back to the title, from a pause or the results. In an unfinished regatta, it asks first |
 | Q | Quits. In a countdown or a race, and all through a regatta, it stops the clock and asks first |
-| Y, N | Answers either question. Space, P, Esc and Enter carry on too |
+| Y, N | Answers any of those questions. Space, P, Esc and Enter carry on too |
 | Ctrl-C | Quits at once |
 
 You're the white boat, and the race goes counterclockwise. Tap left and right in turn to go
@@ -48,7 +48,8 @@ how.
 A heat counts once its last boat is finished or out. If you're done before that, watch the rivals
 race on, or press Enter to skip to the same result. The water then stands still, and Enter starts
 the next heat. M and the level keys do nothing until the final table, and R does nothing at all.
-To give a regatta up and choose again, press T in a pause or after a heat, and then Y.
+To give a regatta up and choose again, press T in a pause or after a heat, and then Y. At the final
+table, Enter asks "Leave this table?", and Y starts what you've chosen.
 
 ## What's proved
 The proofs are about the game behind the screen. For all of the rules below, it's only tested that
@@ -103,11 +104,12 @@ things:
 - **Its water.** It starts clean. All the soap from every heat is on the water or has been drained.
   Nothing changes the water from the end of a heat to the next "Go!".
 - **Heats.** Until the fourth has ended, only a yes to the question throws a regatta away, and no
-  key restarts a heat or changes the level. After that, Enter or T leaves the final table without
-  asking. Each heat counts once, as it ended. Skipping the wait gives the same result as waiting,
-  and lingering afterward changes nothing. Each later heat has the same rivals, with every boat
-  moved on by one lane. Where the lanes lie, and that the first heat is the single race of the same
-  draw, are only tested.
+  key restarts a heat or changes the level. Each heat counts once, as it ended. Skipping the wait
+  gives the same result as waiting, and lingering afterward changes nothing. Each later heat has the
+  same rivals, with every boat moved on by one lane. Where the lanes lie, and that the first heat is
+  the single race of the same draw, are only tested.
+- **The final table.** Only T, or a yes to a question, leaves it. Enter just asks, however often you
+  press it, and a yes then starts what you've chosen, on clean water and with no points.
 - **Points.** The table has each boat once, with 5, 3, 2 or 1 for each finish and 0 for being out.
   Finishing sooner always earns more, and only a finisher wins a heat. Boats rank by their total,
   then by heats won, and then by their place in the latest heat.

@@ -34,13 +34,13 @@ pub type Command =
   | no
 
 // Where a yes to the question leads.
-pub type Exit = out_of_program | to_title
+pub type Exit = out_of_program | to_title | to_next_start
 
 pub type App {
   pub readonly heat: Heat,
   pub readonly regatta: Regatta? = none,  // The one that the heat is part of.
   pub readonly phase: Phase = :title,
-  // Whether to quit. The question holds everything else as it was, so a no has nothing to restore.
+  // Whether to leave. The question holds everything else as it was, so a no has nothing to restore.
   pub readonly question: Exit? = none,
   // What the player has chosen for the next start.
   pub readonly level: Level = :gentle,
@@ -51,6 +51,7 @@ pub type App {
   claim (@phase is :results) == (@heat.race.boats[heat.player].status is not :racing)
   claim if @is_asking() { @is_in_race() }
   claim if @question is some(:to_title) { @phase is :paused(_) | :results }
+  claim if @question is some(:to_next_start) { @is_at_final_table() }
   // However the title was reached, nothing is left there of an earlier race.
   claim if @phase is :title { @regatta is none and @is_fresh() }
   // All the soap that was dropped, in this heat or an earlier one, is on the water or has drained.
@@ -93,6 +94,7 @@ pub fn App.obey(edit self, command: Command) {
     or (old @phase is :title | :results and command is :confirm)
     or (old @phase is :paused(_) and command is :restart and old @regatta is none)
     or (old self).goes_to_title_on(command)
+    or (old @question is some(:to_next_start) and command is :yes)
 
   // Nothing but a yes to the question throws away or changes an unfinished regatta. Enter only ends
   // its heat as waiting would have, or else records the heat that has ended and lines up the next.
@@ -119,6 +121,11 @@ pub fn App.obey(edit self, command: Command) {
     identical(@regatta, old @regatta) and identical(@heat, old @heat) and @phase is :results
   }
 
+  // Enter there only asks.
+  claim if (old self).is_at_final_table() and old @question is none and command is :confirm {
+    identical(self, App { ..old self, question: :to_next_start })
+  }
+
   // Until the player's race is over, they can always stop the clock.
   claim if command is :pause | :quit and (old self).is_running() and old @phase is not :results {
     not @is_running()
@@ -136,7 +143,9 @@ pub fn App.obey(edit self, command: Command) {
     if command is :no | :pause | :confirm {
       identical(self, App { ..old self, question: none })
     } else {
-      identical(self, old self) or (old self).goes_to_title_on(command)
+      identical(self, old self)
+        or (old self).goes_to_title_on(command)
+        or (old @question is some(:to_next_start) and command is :yes)
     }
   }
 
@@ -158,10 +167,14 @@ pub fn App.obey(edit self, command: Command) {
     identical(self, App { ..old self, question: :to_title })
   }
 
-  // Nothing of what was left reaches a start from the title: no soap, no points and no waiting key.
-  claim if old @phase is :title and command is :confirm {
+  // Nothing of what was left reaches a start from the title or the final table: no soap, no points
+  // and no waiting key.
+  claim if (old @phase is :title and command is :confirm)
+      or (old @question is some(:to_next_start) and command is :yes) {
     identical(@heat, Heat(old @seed, old @level, old @heat.look))
       and @phase is :countdown(_)
+      and @question is none
+      and (@regatta is not none) == (old @format is :regatta)
       and @is_fresh()
       and if @regatta is some(new) { new.earlier.is_empty() }
   }
@@ -169,13 +182,22 @@ pub fn App.obey(edit self, command: Command) {
   if @question is some(exit) {
     if command is :no | :pause | :confirm { @question = none }
     if command is :yes and exit is :to_title { @go_to_title() }
+    if command is :yes and exit is :to_next_start {
+      @question = none
+      @start()
+    }
+
     return
   }
 
   match (@phase, command) {
     (_, :choose(level)) if @can_choose() => @level = level
     (_, :switch_format) if @can_choose() => @format = other_than(@format)
-    (_, :confirm) if @can_choose() => @start()
+    (_, :confirm) if @can_choose() => if @regatta is none {
+      @start()
+    } else {
+      @question = :to_next_start
+    }
     (:results, :confirm) => if @heat.race.is_over() {
       @start_next_heat()
     } else {

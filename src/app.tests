@@ -139,6 +139,7 @@ test "through a regatta, skipping and lingering change nothing, and no soap is l
 
     hasty.obey(:confirm)
     patient.obey(:confirm)
+    if number == 4 { patient.obey(:yes) }
     wait(edit patient, 3)
     expect patient.phase is :racing and patient.heat.race.ticks == 0
     expect patient.heat.race.surface == if number < 4 { ended.surface } else { water.Water.new() }
@@ -169,6 +170,8 @@ test "the final table leads to what's chosen there, with a new draw and on clean
   expect not app.quits_on(:quit)
 
   app.obey(:confirm)
+  expect not app.quits_on(:yes)
+  app.obey(:yes)
   expect app.regatta == if is_switched { none } else { Regatta() }
   expect races_like(edit app, Heat(4, :keen))
 }

@@ -21,11 +21,14 @@ pub fn open_box(app: App) -> Notice? {
 }
 
 pub fn question(app: App, exit: Exit) -> Notice {
-  yes = if exit is :to_title { "Y quit to the title" } else { "Y quit" }
-  Notice {
-    heading: if app.regatta is none { "Quit this race?" } else { "Quit this regatta?" },
-    lines: [keys([yes, "N, Space, P, Esc or Enter carry on"])],
+  quitting = if app.regatta is none { "Quit this race?" } else { "Quit this regatta?" }
+  (heading, yes) = match exit {
+    :out_of_program => (quitting, "Y quit")
+    :to_title => (quitting, "Y quit to the title")
+    :to_next_start => ("Leave this table?", "Y race")
   }
+
+  Notice { heading, lines: [keys([yes, "N, Space, P, Esc or Enter carry on"])] }
 }
 
 fn paused(app: App) -> Notice {

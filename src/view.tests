@@ -457,7 +457,7 @@ test "a heat is scored once it has ended, and the next starts on its water" {
   expect game.play("", 60).contains("Go!") and game.app.heat.race.surface == ended.surface
 }
 
-test "the final table names the winner and the tie-break, and Enter starts afresh" {
+test "the final table names the winner and the tie-break, and Enter and Y start afresh" {
   var game = game_of(after_heats(close_regatta()))
   expect game.screen().contains("You win the regatta!") and game.screen().contains("Heat 4/4")
   expect game.box_lines()[7..12] == [
@@ -468,7 +468,7 @@ test "the final table names the winner and the tie-break, and Enter starts afres
     "Tie: You above Ruby on heats won, 2 to 0",
   ]
 
-  expect game.play("\r").contains("Heat 1/4") and game.app.heat.race.surface.soap.sum() == 0
+  expect game.play("\ry").contains("Heat 1/4") and game.app.heat.race.surface.soap.sum() == 0
   expect game.app.regatta?.ended_heats(game.app.heat.race) == []
 }
 
@@ -670,4 +670,15 @@ test "one Enter too many after the last heat asks, and only Y then leaves the fi
   expect game.play("2\ry").contains("Heat 1/4") and game.lanes() == "Ruby, Gold, Moss, You"
   expect game.app.heat.race.surface.soap.sum() == 0 and game.app.regatta?.earlier == []
   expect races_like(edit game.app, heat.Heat(4, :keen))
+}
+
+test "at the final table, Enter asks, and a no goes back to the same page" {
+  var game = game_of(after_heats(close_regatta()), (40, 12)), before = game.play(page_down)
+  for no in ["n", "N", " ", "p", "P", "\x1b", "\r"] {
+    asking = game.play("\rtTqrm1ad" + page_up, 3)
+    expect asking.contains("Leave this table?") and asking.count("╭") == 1
+    expect game.play(no) == before and not game.session.has_quit()
+  }
+
+  expect game.app.level == :ruthless and game.app.format == :regatta
 }
