@@ -121,6 +121,43 @@ test "rivals get past a player who never moves" {
   expect heat.own_boat().drops_left == race.drops_per_boat
 }
 
+// Lets the rivals finish while the player does nothing. Returns the boats after each tick.
+fn idled(take heat: Heat) -> List<[Boat; race.boat_count]> {
+  var moments = List<[Boat; race.boat_count]>()
+  while heat.race.boats[1..].any(boat => boat.status is :racing) {
+    heat.tick()
+    moments.push(heat.race.boats)
+    expect heat.race.ticks < 300 * race.ticks_per_second
+  }
+
+  expect heat.race.boats[1..].all(boat => boat.status is :finished(_))
+  moments
+}
+
+test "in the races where Moss was turned round and Ruby was blocked, every rival races on" {
+  set_time_limit(120s)
+  (seed, level) = each((310, Level.keen), (405, Level.ruthless))
+  moments = idled(Heat(seed, level))
+  for entry in 1..race.boat_count {
+    var without_drop = 0, against_player = 0, drops = race.drops_per_boat
+    for boats in moments {
+      rival = boats[entry]
+      if rival.status is not :racing or rival.drops_left == 0 { break }
+      is_touching = (rival.hull.position - boats[player].hull.position).length() < 3.0
+      against_player = if is_touching { against_player + 1 } else { 0 }
+      without_drop = if rival.drops_left == drops { without_drop + 1 } else { 0 }
+      drops = rival.drops_left
+      expect without_drop <= 5 * race.ticks_per_second
+      expect against_player < 10 * race.ticks_per_second
+    }
+  }
+
+  // From 0:20 to 0:30, the player is last.
+  for boats in moments[399..600] {
+    expect boats[1..].all(rival => rival.progress > boats[player].progress)
+  }
+}
+
 // Runs a heat's pilots by hand, with the player idle. They're shown a clean basin if they're blind.
 fn raced_by_hand(take heat: Heat, ticks: Int, is_blind: Bool) -> [Boat; race.boat_count] {
   for _ in 0..ticks {
