@@ -27,6 +27,14 @@ pub type Heat {
 }
   // Each rival's boat has one pilot, and the player's has none.
   claim @pilots.size == 3 and every at in 0..3 { @pilots[at].0 == at + 1 }
+  // A racing rival that has drops never goes more than five seconds without using one.
+  claim every entry in 1..race.boat_count { keeps_racing(@race.boats[entry]) }
+
+spec fn keeps_racing(rival: Boat) -> Bool {
+  if rival.status is :racing and rival.drops_left > 0 {
+    rival.since_drop <= 5 * race.ticks_per_second
+  }
+}
 
 // The seed draws the lanes, and varies the rivals' timing.
 pub fn Heat.new(seed: Int, level: Level, look: Look = :full_color) -> Heat {

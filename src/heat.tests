@@ -1,4 +1,5 @@
 import colors { ColorSupport }
+import math { pi }
 import vectors { vec2 }
 import extra/tui
 import ./app
@@ -143,8 +144,7 @@ test "in the races where Moss was turned round and Ruby was blocked, every rival
     for boats in moments {
       rival = boats[entry]
       if rival.status is not :racing or rival.drops_left == 0 { break }
-      is_touching = (rival.hull.position - boats[player].hull.position).length() < 3.0
-      against_player = if is_touching { against_player + 1 } else { 0 }
+      against_player = if is_touching(rival, boats[player]) { against_player + 1 } else { 0 }
       without_drop = if rival.drops_left == drops { without_drop + 1 } else { 0 }
       drops = rival.drops_left
       expect without_drop <= 5 * race.ticks_per_second
@@ -155,6 +155,72 @@ test "in the races where Moss was turned round and Ruby was blocked, every rival
   // From 0:20 to 0:30, the player is last.
   for boats in moments[399..600] {
     expect boats[1..].all(rival => rival.progress > boats[player].progress)
+  }
+}
+
+// Where a rival is: how far round, in which lane from wall to wall, and how it's slanted.
+data Spot { rival: Entry, along: Int, lane: Int, slant: Int }
+
+// Each rival, all round the basin and across it.
+fn spots() -> List<Spot> {
+  List.filled_by(3 * 11 * 5 * 3, at => Spot {
+    rival: at % 3 + 1,
+    along: 10 * (at / 3 % 11 + 2),
+    lane: at / 33 % 5 - 2,
+    slant: at / 165 - 1,
+  })
+}
+
+fn Spot.point(self, ahead: F64) -> basin.Point {
+  basin.point_at(F64(@along) + ahead, basin.middle_radius + 2.85 * F64(@lane))
+}
+
+// A heat in which the rival is under way there, with its bow this far off the course.
+fn Spot.heat(self, level: Level, turned: F64) -> Heat {
+  course = basin.course_direction(@point(0.0))
+  var boat = Hull { position: @point(0.0), heading: course.y.atan2(course.x) + turned }
+  boat.velocity = boat.forward() * 0.3
+  start = Heat(@along / 10, level)
+  Heat { ..start, race: race.with_hull(start.race, @rival, boat) }
+}
+
+fn is_sailing_the_right_way(boat: Hull) -> Bool {
+  course = basin.course_direction(boat.position)
+  boat.forward().dot(course) > 0.0 and boat.velocity.dot(course) > 0.1
+}
+
+fn is_touching(a: Boat, b: Boat) -> Bool { (a.hull.position - b.hull.position).length() < 3.0 }
+
+test "wherever a rival is turned round, it turns back, and nearly always within five seconds" {
+  set_time_limit(120s)
+  var level = each(Level.all), slow = 0
+  for spot in spots() {
+    var heat = spot.heat(level, turned: pi + 0.7 * F64(spot.slant))
+    while not is_sailing_the_right_way(heat.race.boats[spot.rival].hull) { heat.tick() }
+    expect heat.race.ticks < 15 * race.ticks_per_second
+    if heat.race.ticks > 5 * race.ticks_per_second { slow += 1 }
+  }
+
+  // A wall, or its own soap under the bow, can undo a turn.
+  expect slow < spots().size / 10
+}
+
+test "wherever a rival meets an idle boat, it gets past, and isn't against it for ten seconds" {
+  set_time_limit(120s)
+  level = each(Level.all)
+  for spot in spots() {
+    var heat = spot.heat(level, turned: 0.2 * F64(spot.slant)), against = 0
+    heat.race = race.with_hull(heat.race, player, Hull { position: spot.point(ahead: 2.6) })
+    while heat.race.boats[spot.rival].progress <= heat.own_boat().progress {
+      heat.tick()
+      against = if is_touching(heat.race.boats[spot.rival], heat.own_boat()) {
+        against + 1
+      } else {
+        0
+      }
+
+      expect against < 10 * race.ticks_per_second and heat.race.ticks < 20 * race.ticks_per_second
+    }
   }
 }
 

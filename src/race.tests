@@ -198,6 +198,13 @@ pub fn race_on(take surface: Water, first_at: Point) -> Race {
   Race { surface, boats, ticks: 100, lanes: [0, 1, 2, 3] }
 }
 
+// A race, but with one boat's hull put somewhere else on the first lap.
+pub fn with_hull(take race: Race, entry: Entry, moved: Hull) -> Race {
+  race.boats[entry].hull = moved
+  race.boats[entry].progress = mark_at(moved.position)
+  race
+}
+
 // A race that these boats finished, a second apart. The rest are out, with the farthest first.
 pub fn ended(finishers: [Entry], out: [Entry] = []) -> Race {
   var race = new_race()
