@@ -15,6 +15,7 @@
 12. A slip onto T never disturbs a countdown or a race that I'm steering.
 13. Nothing of what I left for the title reaches the next start: no soap, no points and no waiting key.
 14. No number of presses of Enter throws away a regatta's final table.
+15. A racing rival that has drops never goes more than five seconds without using one.
 
 ## Other rules
 - A drop turns the boat toward its own side.
@@ -39,6 +40,7 @@
 - Of two boats that finish in the same twentieth of a second, the one that's farther past the line wins. If they're level to a ten-thousandth of a lap, the order is You, Ruby, Moss, Gold.
 - A wall slows a boat and turns it along the wall. Boats shove each other aside without gaining speed, even those that are finished or out.
 - Rivals at every level have the same boat and drops. Gentler ones only spend them more slowly.
+- At every level, a rival that's turned round drops about twice a second until it has turned back. One that runs into a slow or idle boat drops about once a second, and steers round it on the side with more room.
 - There's no time limit. The results appear when the player finishes or is out, and the rivals race on behind them.
 - Until a race or heat has ended, its results give a place only to finishers. The others are still listed by how far they've got, and the lines above and below the basin still give every boat's running place.
 - The call of "Wrong way!" names the side and keys for the shorter turn from where the bow points now. Dead astern, it says left.

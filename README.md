@@ -81,7 +81,10 @@ things:
 - **Rivals.** They're shown the boats and the film's shades, and never the exact soap. None sees
   another's drop early. In plain characters, they can tell two shades apart just when the marks
   differ, and only the cleanest shade looks like clean water. How soap becomes a shade is only
-  tested. So is their sailing, which has a known bug, in REVIEWS.md.
+  tested.
+- **No idle rivals.** A racing rival that has drops never goes more than five seconds without using
+  one. The rest of their sailing is only tested, such as that they turn back, get past a boat in the
+  way and seldom run out.
 - **Finishing.** A boat finishes, and is timed, just when it has gone three laps. Going backward
   counts against it. It's out if it hasn't finished six seconds after its last drop. Neither result
   changes later. Working out how far round a boat is from where it floats, and that boats start

@@ -28,12 +28,13 @@ pub type Heat {
   // Each rival's boat has one pilot, and the player's has none.
   claim @pilots.size == 3 and every at in 0..3 { @pilots[at].0 == at + 1 }
   // A racing rival that has drops never goes more than five seconds without using one.
-  claim every entry in 1..race.boat_count { keeps_racing(@race.boats[entry]) }
-
-spec fn keeps_racing(rival: Boat) -> Bool {
-  if rival.status is :racing and rival.drops_left > 0 {
-    rival.since_drop <= 5 * race.ticks_per_second
+  claim every entry in 1..race.boat_count {
+    has_dropped_within(@race.boats[entry], 5 * race.ticks_per_second)
   }
+
+// This asks nothing of a boat that's no longer racing, or has no drops.
+spec fn has_dropped_within(boat: Boat, ticks: Int) -> Bool {
+  if boat.status is :racing and boat.drops_left > 0 { boat.since_drop <= ticks }
 }
 
 // The seed draws the lanes, and varies the rivals' timing.
@@ -91,7 +92,16 @@ pub fn Heat.tick(edit self) {
 
   // Every pilot decides before any drop falls, so none sees another's move early.
   (seen, boats) = (@film(), @race.boats)
-  for edit rival in @pilots {
+  for asked, edit rival in @pilots {
+    // A rival that has been asked can wait another tick, and the rest are as they were.
+    invariant every entry in 1..race.boat_count {
+      if entry <= asked {
+        has_dropped_within(@race.boats[entry], 5 * race.ticks_per_second - 1)
+      } else {
+        identical(@race.boats[entry], boats[entry])
+      }
+    }
+
     if rival.1.decide(seen, boats, rival.0) is some(side) { @race.release(rival.0, side) }
   }
 

@@ -164,7 +164,7 @@ test "the race after T is the first race of the next seed, however often T is pr
   }
 
   text = screens_at([50075ms])[0].text()
-  for shown in ["0:30.05", "Gold  58", "Moss  77", "Ruby  79", "You  120"] {
+  for shown in ["0:30.05", "Gold  66", "Moss  75", "Ruby  72", "You  120"] {
     expect text.contains(shown)
   }
 }

@@ -1,4 +1,5 @@
 // How a rival steers. It's given the visible film and the boats, and never the water itself.
+import math { pi }
 import random
 import ./basin { Point }
 import ./film { Film }
@@ -30,6 +31,18 @@ const stall_speed = 0.05
 // With its bow this many radians off its route, a pilot waits only half as long for the next drop.
 const off_course = 0.6
 
+// However thrifty it is, a pilot waits only this many ticks after a drop when it's turned round,
+// when it's blocked, and at the very most. Any more haste, and ruthless rivals often run out.
+const turned_wait = race.ticks_per_second / 2
+const blocked_wait = race.ticks_per_second
+const longest_wait = 9 * race.ticks_per_second / 2
+
+// A boat blocks the way if it's against the bow and slower than this.
+const blocking_speed = 0.1
+
+// How far to the side of such a boat a pilot steers.
+const berth = 3.0
+
 // A boat this many marks behind is close enough to foul.
 const foul_range = race.marks_per_lap / 4
 
@@ -48,14 +61,44 @@ pub fn Pilot.restarted(self) -> Pilot {
 
 // The side to release a drop from in this tick, if any.
 pub fn Pilot.decide(edit self, seen: Film, boats: [Boat; race.boat_count], entry: Entry) -> Side? {
-  boat = boats[entry]
-  if not boat.can_release() or not @rng.chance(alertness) { return none }
+  claim if boats[entry].can_release() and boats[entry].since_drop >= longest_wait {
+    result is not none
+  }
 
-  error = bearing(boat.hull, route.aim(seen, boat.hull.position, @wishes(boats, boat)))
+  boat = boats[entry]
+  if not boat.can_release() { return none }
+  if not @rng.chance(alertness) and boat.since_drop < longest_wait { return none }
+
+  blocker = boats.first_where(other => is_blocking(other.hull, boat.hull))
+  target = blocker.map(other => way_round(other.hull))
+    else route.aim(seen, boat.hull.position, @wishes(boats, boat))
+  error = bearing(boat.hull, target)
   patience = if error.abs() > off_course { 0.5 } else { 1.0 }
-  if not @is_due(boat, patience) { return none }
+  wait = wait_limit(is_turned: error.abs() > pi / 2.0, is_blocked: blocker is not none)
+  if boat.since_drop < wait and not @is_due(boat, patience) { return none }
   @progress_at_drop = boat.progress
   if error < 0.0 { :left } else { :right }
+}
+
+table wait_limit(is_turned: Bool, is_blocked: Bool) -> Int {
+  true  | _     => turned_wait
+  false | true  => blocked_wait
+  false | false => longest_wait
+}
+
+// A hull never blocks itself, since it isn't ahead of itself.
+fn is_blocking(other: Hull, boat: Hull) -> Bool {
+  apart = other.position - boat.position
+  is_touching = apart.length() < 2.0 * hull.half_beam + 0.3
+  is_ahead = apart.dot(boat.forward()) > 0.7 * apart.length()
+  is_touching and is_ahead and other.velocity.length() < blocking_speed
+}
+
+// The point beside a hull, on the side that has more room.
+fn way_round(blocker: Hull) -> Point {
+  radius = basin.radius_at(blocker.position)
+  beside = if radius > basin.middle_radius { radius - berth } else { radius + berth }
+  basin.point_at(basin.distance_along(blocker.position), beside)
 }
 
 fn Pilot.wishes(self, boats: [Boat], boat: Boat) -> Wishes {

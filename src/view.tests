@@ -429,7 +429,7 @@ test "a heat is scored once it has ended, and the next starts on its water" {
 
   lines = game.box_lines()
   for at, start in [
-    "1st  Moss  1:00.40", "2nd  Ruby  1:04.70", "3rd  Gold  1:20.35", "4th  You   out",
+    "1st  Moss  1:00.85", "2nd  Ruby  1:03.95", "3rd  Gold  1:20.05", "4th  You   out",
   ] {
     expect lines[at].starts_with(start)
   }
@@ -446,7 +446,7 @@ test "a heat is scored once it has ended, and the next starts on its water" {
   expect game.screen().contains("Heat 1/4") and game.session.next_timeout() is none
 
   (table_screen, ended) = (game.screen(), game.app.heat.race)
-  expect ended.ticks == 1607 and ended.surface.drops == 464
+  expect ended.ticks == 1601 and ended.surface.drops == 463
   expect 100 * water.soap_per_drop < ended.surface.soap.sum() < 102 * water.soap_per_drop
   if not is_skipped { game.session.advance(60s) }
   expect game.play("1mr") == table_screen
