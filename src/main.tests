@@ -1,4 +1,5 @@
 // These tests run the real main on a fake terminal. Time is simulated, so waiting takes no time.
+import sim
 import sockets { FakeSignals }
 import system { FakeEnv, FakeLog, FakeStdin, FakeStdout }
 import tasks
@@ -220,5 +221,87 @@ test "with 256 colors, open water has the key's color for the shade that the riv
   for point in open {
     color = pixels[point.y.to_int_clamped() + 3][point.x.to_int_clamped()]
     expect color == key[seen.shade_at(point)]
+  }
+}
+
+// A terminal that's slow from a moment on: each of its next writes takes one of the delays.
+shared type SlowOutput { from: MonotonicTime, delays: List<Duration> }
+
+shared port Delays = SlowOutput { next }
+
+fn SlowOutput.next(edit self, now: MonotonicTime) -> Duration {
+  if now < @from { 0s } else { @delays.pop() else 0s }
+}
+
+type Sluggish {}
+
+Sluggish is Stdout {
+  forward write, flush
+
+  fn write_unbuffered(self, data: [u8], more_ms: Int) -> Stdout.write_unbuffered {
+    _ = tasks.sleep(Delays.next(Clock.monotonic()))
+    Stdout.write_unbuffered(data, more_ms)
+  }
+}
+
+fn run_lagging(from: MonotonicTime, take delays: List<Duration>) -> u8 {
+  with Delays = SlowOutput { from, delays }, Stdout = Sluggish {} { main() }
+}
+
+// The clock of each frame that the terminal has taken, in ticks. None may have reached a minute.
+fn clocks_shown() -> List<Int> {
+  tops = Stdout.out.utf8_lossy().split_text("   Drops").list()
+  tops[..tops.size - 1].map(top => {
+    hundredths = top.last_bytes(5).replace(".", "").to_int() else panic("there's no clock")
+    hundredths / 5
+  })
+}
+
+fn last_clock_at(time: MonotonicTime) -> Int {
+  _ = tasks.sleep(time - Clock.monotonic())
+  clocks_shown().last() else panic("nothing was drawn")
+}
+
+type Tenths = Int where 0 <= it <= 25
+type Interruption = no_key | pause | quit
+
+test "however the terminal lags, the race waits for it" (
+  lags: [Tenths; 3],
+  key: Interruption,
+  key_after: Tenths,
+) {
+  set_time_limit(120s)
+  set_up(full_color)
+  Terminal.rows = 4  // This keeps the frames cheap.
+
+  // Otherwise a key that's already waiting takes 2 ms to read, and so loses to every overdue timer.
+  // A real terminal hands it over at once, which test/slow_terminal.stet checks.
+  sim.set_max_delay(0ms)
+
+  (start, lags_from) = (Clock.monotonic(), 4210ms)
+  (key_at, end) = (lags_from + 100ms * key_after, lags_from + 100ms * lags.sum() + 3s)
+  Stdin.after(1s, "\r")
+  if key is not :no_key {
+    Stdin.after(key_at, if key is :pause { " " } else { "q" })
+  }
+
+  Stdin.after(end + 10ms, "\x03")
+
+  (seen, status) = tasks.all(
+    () => [key_at, end - 400ms, end].map(time => last_clock_at(start + time)),
+    () => run_lagging(start + lags_from, lags.map(lag => 100ms * lag)),
+  )
+  expect status == 130
+
+  // Every tick is shown, so none passes unseen, and none is made up for afterward.
+  clocks = clocks_shown()
+  for at in 1..clocks.size { expect 0 <= clocks[at] - clocks[at - 1] <= 1 }
+
+  if key is :no_key {
+    expect seen[2] - seen[1] == 8
+  } else {
+    // One frame may have been on its way when the key was pressed, and one tick due.
+    expect seen[2] <= seen[0] + 2
+    expect Stdout.out.contains(if key is :pause { "Paused" } else { "Quit this race?" })
   }
 }

@@ -15,6 +15,11 @@ fn Link.read(edit self, max_bytes: Int) {
   }
 }
 
+fn Link.sip(edit self) {
+  @read(200)
+  _ = tasks.sleep(50ms)
+}
+
 fn Link.screen(self) -> Text {
   var pane = tui.Pane.new(80, 24, 0)
   _ = pane.push(@output)
@@ -76,11 +81,14 @@ fn stall(edit link: Link, key: Str, expected: Str) {
   }
 }
 
-// Reads 4,000 bytes a second for 20 seconds.
+// Reads 4,000 bytes a second, and pauses after 20 seconds of that.
 fn crawl(edit link: Link) {
-  for _ in 0..400 {
-    link.read(200)
-    _ = tasks.sleep(50ms)
+  for _ in 0..400 { link.sip() }
+  seen = link.clocks().last() else panic("nothing was drawn")
+  link.terminal.add(" ".bytes)
+  while not link.output.contains("Paused") {
+    link.sip()
+    if link.clocks().any(clock => clock > seen + 100) { panic("it ran on after the pause") }
   }
 }
 
