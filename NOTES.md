@@ -16,6 +16,7 @@
 13. Nothing of what I left for the title reaches the next start: no soap, no points and no waiting key.
 14. No number of presses of Enter throws away a regatta's final table.
 15. A racing rival that has drops never goes more than five seconds without using one.
+16. A terminal that stops taking the picture holds the race back with it. README.md gives the limit.
 
 ## Other rules
 - A drop turns the boat toward its own side.
@@ -48,4 +49,4 @@
 - A regatta takes one draw, as a single race does. The level and the choice of M stay for the next start.
 - Between heats the tap stands still with the water, and carries on from the same point of its drip.
 - In a regatta's tie-break, boats that were out of the latest heat are placed behind its finishers, by how far they got. So there's always one winner, even with no points.
-- On a terminal that can't keep up, the whole race slows down, and its clock with it.
+- On a terminal that can't keep up, the whole race slows down, and its clock with it. It never catches up afterward, and a pause or a Q pressed meanwhile takes effect from about where I last saw it.

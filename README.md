@@ -16,6 +16,15 @@ a seed may give another race than in color.
 Rivals do still see the film under boats, signs and fittings. They also see each cell where a small
 terminal, or one plain character, blends several.
 
+On a terminal that's slow or has stalled, the race waits for each frame to be taken, and doesn't
+catch up afterward. But the game can't see past a link that soaks up its output, as ssh or tmux may:
+the race runs on unseen until that link is full, and for good if it never fills. Even a local
+terminal soaks up a little. At 80 by 24, that's about a fifth of a second of racing in color, or two
+seconds in plain marks, and it's more on a smaller screen or in a countdown.
+
+A poor link can also deliver an arrow key in two parts. The first is then read as Esc, and pauses
+the race. A and D don't have that trouble.
+
 | Key | What it does |
 |-|-|
 | ← or A | Drops soap on the left of the stern, which pushes you on and turns you left |
@@ -118,9 +127,10 @@ things:
   then by heats won, and then by their place in the latest heat.
 
 ## What else is only tested
-That races can be won, the levels, the draw of lanes, and all of the screen. That includes which
-picture each terminal gets, that the film's 16 colors differ, which boats the results give a place,
-the side in a wrong-way call, the notes on ties, and how boxes wrap and page.
+That races can be won, the levels, the draw of lanes, that the race waits for a slow terminal, and
+all of the screen. That includes which picture each terminal gets, that the film's 16 colors differ,
+which boats the results give a place, the side in a wrong-way call, the notes on ties, and how boxes
+wrap and page.
 
 ## What's checked at run time
 Indexes and sums that the compiler couldn't prove safe, and that a boat's position and heading are

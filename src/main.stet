@@ -7,6 +7,7 @@ import screen_io { ScreenIo }
 import terminal
 import extra/term_ui as ui
 import ./app { App }
+import ./backlog { Backlog, Draws, WatchedScreen }
 import ./view
 
 // The Soap Boat Regatta: race a paper boat three laps on drops of soap.
@@ -22,12 +23,16 @@ const time_to_stop = 5s
 // Takes over the terminal, runs the view until it ends, and then puts the terminal back.
 fn run_on_screen(edit app: App) -> ui.Ending {
   (ending, received) = terminal.full_screen(time_to_stop, screen => with ScreenIo = screen.io() {
-    ui.run(
-      edit app,
-      // With Alt keys, an Esc and a quick steering key would be read as one key, and not pause.
-      ui.Options { uses_mouse: false, uses_alt: false },
-      (edit draft, edit provider) => with ui.View = edit provider { view.show(edit draft) },
-    )
+    with Backlog = Draws(), ScreenIo = WatchedScreen {} {
+      ui.run(
+        edit app,
+        // With Alt keys, an Esc and a quick steering key would be read as one key, and not pause.
+        ui.Options { uses_mouse: false, uses_alt: false },
+        (edit draft, edit provider) => with ui.View = edit provider {
+          view.show(edit draft, is_terminal_behind: Backlog.is_waiting())
+        },
+      )
+    }
   })
 
   // If a signal stopped the program, it exits by that signal once main has returned.

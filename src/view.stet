@@ -36,7 +36,7 @@ table command_for(key: Key) -> Command? {
 }
 
 // This runs again after every key or timer, so it changes the state only inside a handler.
-pub fn show(edit app: App) {
+pub fn show(edit app: App, is_terminal_behind: Bool) {
   ui.intercept_keys(event => {
     :key(key, :plain) = event else return false
 
@@ -46,7 +46,10 @@ pub fn show(edit app: App) {
     true
   })
 
-  if app.is_running() and ui.every("tick", 1s / race.ticks_per_second) { app.tick() }
+  // A beat that finds the terminal behind is dropped, so that nothing happens unseen.
+  if app.is_running() and ui.every("tick", 1s / race.ticks_per_second) and not is_terminal_behind {
+    app.tick()
+  }
 
   ui.with_size((columns, rows) => {
     scoreboard.top_line(app, columns)

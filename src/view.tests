@@ -22,7 +22,9 @@ fn game_of(take app: App, size: (Int, Int) = (80, 24)) -> Game {
 }
 
 fn Game.frame(edit self) -> Frame {
-  @session.render((edit provider) => with ui.View = edit provider { show(edit @app) })
+  @session.render((edit provider) => with ui.View = edit provider {
+    show(edit @app, is_terminal_behind: false)
+  })
 }
 
 fn Game.screen(edit self) -> Text { @frame().text() }
