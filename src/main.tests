@@ -134,6 +134,18 @@ test "a seed gives the same race with 256 colors as in full color" {
   for shown in ["0:30.05", "Ruby  54", "Moss  66", "Gold  77"] { expect text.contains(shown) }
 }
 
+test "screen with 256 colors gets all 16 shades, and the same race from a seed as xterm does" {
+  set_time_limit(120s)
+  set_up([("TERM", each("screen-256color", "screen.xterm-256color"))])
+  if each(false, true) { Env.vars["COLORTERM"] = "truecolor" }
+  Stdin.after(1s, "3\r")
+  screen = screens_at([34075ms])[0]
+  expect Set.of(key_colors(screen)).size == 16
+  for shown in ["0:30.05", "Ruby  54", "Moss  66", "Gold  77"] {
+    expect screen.text().contains(shown)
+  }
+}
+
 test "a regatta's first heat is the single race of the same seed, and only it names a heat" {
   set_time_limit(120s)
   set_up(full_color)
