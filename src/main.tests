@@ -203,6 +203,44 @@ fn key_colors(screen: Frame) -> List<Color> {
   characters(screen.runs()[23]).map(((_, style)) => style.background).filter(it => it is not :usual)
 }
 
+type Picture = marks | of_256 | full
+
+// Which picture the key to the film shows. One in color has to have all 16 shades.
+fn picture_on(screen: Frame) -> Picture {
+  if screen.text().contains("clean  ..::░░░▒▒▒▒▓▓▓▓ soapy") { return :marks }
+  key = key_colors(screen)
+  expect Set.of(key).size == 16
+  if key.all(color => color is :rgb(_, _, _)) { :full } else { :of_256 }
+}
+
+// Each TERM, with its picture by itself, with COLORTERM=truecolor, and with that and TMUX.
+const pictures: List<(Text, [Picture; 3])> = [
+  ("xterm-256color", [:of_256, :full, :full]),
+  ("tmux-256color", [:of_256, :full, :full]),
+  ("rxvt-unicode-256color", [:of_256, :full, :full]),
+  ("screen-256color", [:of_256, :of_256, :full]),
+  ("screen.xterm-256color", [:of_256, :of_256, :full]),
+  ("screen.putty-256color", [:of_256, :of_256, :full]),
+  ("screen-bce.vte-256color", [:of_256, :of_256, :full]),
+  ("screen-256color-bce", [:marks, :marks, :full]),
+  ("screen-16color", [:marks, :marks, :full]),
+  ("screen", [:marks, :marks, :full]),
+  ("xterm", [:marks, :full, :full]),
+  ("linux", [:marks, :full, :full]),
+]
+
+test "each kind of terminal gets its picture, and any gets marks if NO_COLOR isn't empty" {
+  set_time_limit(120s)
+  (term, expected) = each(pictures)
+  (extras, no_colors) = (each(0..3), each<Text?>(none, "", "1"))
+  set_up([("TERM", term)])
+  if extras >= 1 { Env.vars["COLORTERM"] = "truecolor" }
+  if extras == 2 { Env.vars["TMUX"] = "session" }
+  if no_colors is some(value) { Env.vars["NO_COLOR"] = value }
+  expect picture_on(screens_at([500ms])[0])
+    == if no_colors == "1" { :marks } else { expected[extras] }
+}
+
 test "with 256 colors, the key lightens in 16 steps from dark blue to pink" {
   set_up(of_256_colors)
   key = key_colors(screens_at([500ms])[0])
