@@ -34,6 +34,7 @@
 - After T, the title is as it is when the game opens, on its first page, but with the level and the choice of M that I last set. Going there uses up no draw, and the boats behind it stand in the lanes of the next start.
 - Alt with a letter counts as Esc and then that letter, since a terminal sends both the same way. So in a single race, Alt+Q pauses and then quits without asking, and Alt+T pauses and then goes to the title. In an unfinished regatta both ask.
 - With 256 colors, the film's 16 shades are 16 different colors, each lighter than the last, from dark blue to pink, with no green or grey. All four boats stand out on each, and the key shows the same colors.
+- A TERM that begins with "screen" and ends with "-256color" gets at least the 256-color picture, unless NO_COLOR is set. An empty NO_COLOR counts as unset, as on every terminal.
 - In plain characters, the shades that share a mark all count as the middle one, both to the rivals and where a character blends cells. The warning of thick soap comes at the same soap on every terminal.
 - Lanes are drawn by lot, and the outer ones start slightly ahead.
 - A boat's place on the course is that of its middle. That's what has to cross the line, and its bow or stern may overhang a wall.
