@@ -684,3 +684,25 @@ test "at the final table, Enter asks, and a no goes back to the same page" {
 
   expect game.app.level == :ruthless and game.app.format == :regatta
 }
+
+// The top line, the line of boats and the line of keys, on a terminal this wide.
+fn lines_around(app: App, columns: Int, rows: Int = 24) -> [Text; 3] {
+  var game = game_of(app, (columns, rows))
+  lines = game.frame().runs().map(runs => runs.map(run => run.text).join(""))
+  [lines[0].trim_end(), lines[rows - 2].trim_end(), lines[rows - 1].trim_end()]
+}
+
+fn squeezed(line: Str) -> Text { line.words().list().join(" ") }
+
+test "a narrow terminal shows all four boats with their drops, and cuts nothing short" {
+  var app = App(3)
+  for command in [Command.choose(:ruthless), :confirm] { app.obey(command) }
+  for columns in [40, 45, 46] {
+    [_, boats, keys] = lines_around(app, columns)
+    expect squeezed(boats) == "You 120 Gold 120 Moss 120 Ruby 120" and keys.ends_with("Q quit")
+  }
+
+  expect lines_around(app, 60)[0].ends_with(" 0 to spare")
+  top = lines_around(new_regatta(), 40, 12)[0]
+  for shown in ["Heat 1/4", "0:00.00", "Drops 120"] { expect top.contains(shown) }
+}
