@@ -86,6 +86,11 @@ test "the chosen level reaches the race, and each race has a new draw" {
 // A race that's under way in the given heat.
 pub fn racing_in(take under_way: Heat) -> App { App { heat: under_way, phase: :racing, seed: 0 } }
 
+// The same, as the first heat of a regatta.
+pub fn racing_in_regatta(take under_way: Heat) -> App {
+  App { ..racing_in(under_way), regatta: Regatta() }
+}
+
 // The first countdown of a regatta against ruthless rivals.
 pub fn new_regatta(look: Look = :full_color) -> App {
   var app = App(3, look)

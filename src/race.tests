@@ -205,6 +205,23 @@ pub fn with_hull(take race: Race, entry: Entry, moved: Hull) -> Race {
   race
 }
 
+// How far a boat has got, and what it has left.
+pub data Tally { progress: Progress, drops_left: Drops }
+type Progress = Int where -marks_per_lap <= it < finish_mark
+type Drops = Int where 0 <= it <= drops_per_boat
+
+// A race with these numbers to show.
+pub fn tallied(ticks: Size, tallies: [Tally; boat_count]) -> Race {
+  var race = Race { ..new_race(), ticks }
+  for entry, tally in tallies {
+    race.boats[entry].progress = tally.progress
+    race.boats[entry].drops_left = tally.drops_left
+    for _ in tally.drops_left..drops_per_boat { race.surface.add_drop(basin.point_at(100.0, 12.0)) }
+  }
+
+  race
+}
+
 // A race that these boats finished, a second apart. The rest are out, with the farthest first.
 pub fn ended(finishers: [Entry], out: [Entry] = []) -> Race {
   var race = new_race()

@@ -694,6 +694,16 @@ fn lines_around(app: App, columns: Int, rows: Int = 24) -> [Text; 3] {
 
 fn squeezed(line: Str) -> Text { line.words().list().join(" ") }
 
+test "where there's room, the lines around the basin have everything" {
+  var app = App(3, :plain)
+  app.obey(:confirm)
+  expect lines_around(app, 72) == [
+    " Lap 1/3   1st   0:00.00   Drops 120 ████████████████████ 0 to spare",
+    " 1st You  120     2nd Gold 120     3rd Moss 120     4th Ruby 120",
+    " ← → or A D drop   Space pause   Q quit     clean  ..::░░░▒▒▒▒▓▓▓▓ soapy",
+  ]
+}
+
 test "a narrow terminal shows all four boats with their drops, and cuts nothing short" {
   var app = App(3)
   for command in [Command.choose(:ruthless), :confirm] { app.obey(command) }
@@ -705,4 +715,61 @@ test "a narrow terminal shows all four boats with their drops, and cuts nothing 
   expect lines_around(app, 60)[0].ends_with(" 0 to spare")
   top = lines_around(new_regatta(), 40, 12)[0]
   for shown in ["Heat 1/4", "0:00.00", "Drops 120"] { expect top.contains(shown) }
+}
+
+// Whether the line is some of these phrases, each whole and in their order, and nothing else.
+fn is_made_of(line: Str, phrases: [Text]) -> Bool {
+  var rest = line.words().map(word => "{word} ").join("")
+  for phrase in phrases { rest = "{rest.trim_prefix("{phrase} ")}" }
+  rest.is_empty()
+}
+
+// The parts of a line that two or more spaces set apart.
+fn phrases_of(line: Str) -> List<Text> {
+  line.split_text("  ").map(squeezed).filter(phrase => not phrase.is_empty())
+}
+
+fn without_gauge(line: Str) -> Text { line.replace("█", " ").replace("░", " ") }
+
+test "at any width, the lines around the basin show whole phrases, and what matters most" (
+  ticks: u32,
+  tallies: [race.Tally; 4],
+  is_regatta: Bool,
+  look: Look,
+) {
+  set_time_limit(120s)
+  under_way = heat.heat_of(race.tallied(ticks, tallies), look)
+  shown = if is_regatta { app.racing_in_regatta(under_way) } else { app.racing_in(under_way) }
+  [wide_top, wide_boats, wide_keys] = lines_around(shown, 120, 4)
+
+  // These end with the clock, the drops and whether they'll last.
+  own = phrases_of(without_gauge(wide_top))
+  [time, drops, outlook] = own.last_items(3) else panic("the top line is too short")
+  boats =
+    under_way.race.standings().map(entry => "{heat.name_of(entry)} {tallies[entry].drops_left}")
+  placed_boats = List.filled_by(8, at => if at % 2 == 0 {
+    "{["1st", "2nd", "3rd", "4th"][at / 2]}"
+  } else {
+    boats[at / 2]
+  })
+
+  key_phrases = phrases_of(wide_keys)
+  whole_keys = key_phrases[..3] + [key_phrases[3..].join(" ")]
+
+  for columns in 0..=90 {
+    [top, order, keys] = lines_around(shown, columns, 4)
+    expect is_made_of(without_gauge(top), own)
+    expect is_made_of(order, placed_boats) and is_made_of(keys, whole_keys)
+    expect without_gauge(top) == top or top.ends_with(outlook)
+    if columns >= 40 {
+      expect top.contains(time) and top.contains(drops) and top.contains("Heat 1/4") == is_regatta
+      for boat in boats { expect squeezed(order).contains(boat) }
+    }
+
+    // A line that fits is all there. Below 80 columns, a regatta's top line has single spaces.
+    full_top = if is_regatta and columns < 80 { " {squeezed(wide_top)}" } else { wide_top }
+    for (line, full) in [(top, full_top), (order, wide_boats), (keys, wide_keys)] {
+      if full.char_count() <= columns { expect line == full }
+    }
+  }
 }
