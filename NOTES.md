@@ -44,8 +44,9 @@
 - Rivals at every level have the same boat and drops. Gentler ones only spend them more slowly.
 - At every level, a rival that's turned round drops about twice a second until it has turned back. One that runs into a slow or idle boat drops about once a second, and steers round it on the side with more room.
 - There's no time limit. The results appear when the player finishes or is out, and the rivals race on behind them.
-- Until a race or heat has ended, its results give a place only to finishers. The others are still listed by how far they've got, and the lines above and below the basin still give every boat's running place.
+- Until a race or heat has ended, its results give a place only to finishers. The others are still listed by how far they've got, and the lines above and below the basin still give every boat's running place, or on a narrow terminal its order.
 - The call of "Wrong way!" names the side and keys for the shorter turn from where the bow points now. Dead astern, it says left.
+- In the lines above and below the basin, a boat's name is shown with its drops or not at all, and so is the key to the film with its two words. A shrunken gauge still stands for all 120 drops, and it goes when fewer than five cells are left for it.
 - A box wraps its lines, and keeps a key with its meaning where there's room. If it's too tall, it says that Page Down shows more, until its last page.
 - A regatta takes one draw, as a single race does. The level and the choice of M stay for the next start.
 - Between heats the tap stands still with the water, and carries on from the same point of its drip.

@@ -16,6 +16,15 @@ a seed may give another race than in color.
 Rivals do still see the film under boats, signs and fittings. They also see each cell where a small
 terminal, or one plain character, blends several.
 
+A narrow terminal leaves things out of the lines above and below the basin, and never cuts a word or
+a number short. From 40 columns up, they always have your drops, the clock, the heat if there is
+one, and all four boats in order with their drops. A box that's too tall for the basin covers them.
+
+- The top line's gauge shrinks and then goes. Below about 50 columns, "to spare" or "short" goes
+  too, with its number. After that go your lap and place, and then whatever is last.
+- The line of boats loses "1st" to "4th" below 55 columns, and boats from the back below 39.
+- The last line loses the key to the film below 72 columns, and keys from the right below 39.
+
 On a terminal that's slow or has stalled, the race waits for each frame to be taken, and doesn't
 catch up afterward. But the game can't see past a link that soaks up its output, as ssh or tmux may:
 the race runs on unseen until that link is full, and for good if it never fills. Even a local
@@ -129,8 +138,8 @@ things:
 ## What else is only tested
 That races can be won, the levels, the draw of lanes, that the race waits for a slow terminal, and
 all of the screen. That includes which picture each terminal gets, that the film's 16 colors differ,
-which boats the results give a place, the side in a wrong-way call, the notes on ties, and how boxes
-wrap and page.
+which boats the results give a place, the side in a wrong-way call, the notes on ties, what a narrow
+terminal leaves out, and how boxes wrap and page.
 
 ## What's checked at run time
 Indexes and sums that the compiler couldn't prove safe, and that a boat's position and heading are

@@ -15,34 +15,55 @@ import ./sketch
 
 const places: [Str; race.boat_count] = ["1st", "2nd", "3rd", "4th"]
 
-const gauge_width = 20
+const widest_gauge = 20
+const narrowest_gauge = 5
 const bold = Style { bold: true }
 const muted = Style { dim: true }
+
+// Words and numbers that are shown together or not at all.
+type Phrase = List<Run>
 
 pub fn own_place(heat: Heat) -> Str { places[heat.race.place_of(player)] }
 
 // Which heat it is, if any, and the player's lap, place, time and drops.
 pub fn top_line(app: App, columns: Size) {
-  regatta = app.regatta else return line(own_runs(app.heat, "   "))
+  boat = app.heat.own_boat()
+  ticks = if boat.status is :finished(tick) { tick } else { app.heat.race.ticks }
+  var which_heat = List<Phrase>()
+  if app.regatta is some(regatta) {
+    which_heat.push([Run { text: "Heat {regatta.heat_number()}/{heat_count}", style: bold }])
+  }
 
-  // On a narrow screen the gaps close up, so that the heat doesn't push the drops out of sight.
-  gap = if columns < 80 { " " } else { "   " }
-  number = Run { text: " Heat {regatta.heat_number()}/{heat_count}{gap[1..]}", style: bold }
-  line([number] + own_runs(app.heat, gap))
+  standing: List<Phrase> = [
+    [Run { text: "Lap {boat.lap()}/{race.laps}", style: bold }],
+    [Run { text: own_place(app.heat), style: bold }],
+  ]
+  time_and_drops: List<Phrase> = [
+    [Run { text: clock(ticks) }],
+    [Run { text: "Drops {boat.drops_left}" }],
+  ]
+
+  // On a narrow screen the gaps close up, so that the heat doesn't push the drops out of sight. If
+  // that isn't enough, the lap and the place make way.
+  gap = if app.regatta is not none and columns < 80 { 1 } else { 3 }
+  var facts = spaced(which_heat + standing + time_and_drops, gap)
+  if width_of(facts) > columns { facts = spaced(which_heat + time_and_drops, gap) }
+  line(facts + [outlook(boat, room: columns - width_of(facts))])
 }
 
-fn own_runs(heat: Heat, gap: Str) -> List<Run> {
-  boat = heat.own_boat()
-  ticks = if boat.status is :finished(tick) { tick } else { heat.race.ticks }
-  filled = (boat.drops_left * gauge_width).ceil_div(race.drops_per_boat)
+// Whether the drops will last, after a gauge that takes what room the words leave.
+fn outlook(boat: Boat, room: Int) -> Phrase {
   spare = spare_drops(boat)
   style = Style { color: if spare < 0 { :red } else { :cyan } }
+  words = if spare < 0 { " {-spare} short" } else { " {spare} to spare" }
+  left = room - 1 - words.size
+  cells = if left < narrowest_gauge { 0 } else { min(left, widest_gauge) }
+  filled = (boat.drops_left * cells).ceil_div(race.drops_per_boat)
   [
-    Run { text: " Lap {boat.lap()}/{race.laps}{gap}{own_place(heat)}{gap}", style: bold },
-    Run { text: "{clock(ticks)}{gap}Drops {boat.drops_left} " },
+    Run { text: " " },
     Run { text: "█".repeat(filled), style },
-    Run { text: "░".repeat(gauge_width - filled), style: muted },
-    Run { text: if spare < 0 { " {-spare} short" } else { " {spare} to spare" }, style },
+    Run { text: "░".repeat(cells - filled), style: muted },
+    Run { text: words, style },
   ]
 }
 
@@ -52,25 +73,26 @@ fn spare_drops(boat: Boat) -> Int {
   boat.drops_left - remaining * race.drops_per_boat / race.finish_mark
 }
 
-// Every boat in its order, with the drops that it has left.
-pub fn order_line(heat: Heat) {
-  var runs = List<Run>()
+// Every boat in its order, with the drops that it has left. On a narrow screen the gaps close up,
+// and then the places go.
+pub fn order_line(heat: Heat, columns: Size) {
+  var placed = List<Phrase>(), unplaced = List<Phrase>()
   for place, entry in heat.race.standings() {
-    runs.push(Run { text: " {places[place]} ", style: muted })
-    runs.push(name_run(entry))
-    runs.push(Run { text: "{heat.race.boats[entry].drops_left}".pad_start(4) + "    " })
+    drops = Run { text: "{heat.race.boats[entry].drops_left}".pad_start(4) }
+    placed.push([Run { text: "{places[place]} ", style: muted }, name_run(entry), drops])
+    unplaced.push([name_run(entry), drops])
   }
 
-  line(runs)
+  fitting =
+    [spaced(placed, 5), spaced(placed, 2)].first_where(phrases => width_of(phrases) <= columns)
+  line(fitting else spaced(unplaced, 2))
 }
 
 // The keys, and what the shades of the film mean.
 pub fn key_line(look: Look) {
-  var runs: List<Run> = [
-    Run { text: " ← → or A D drop   Space pause   Q quit     clean ", style: muted },
-  ]
+  var film_key: List<Run> = [Run { text: "     clean ", style: muted }]
   for shade in 0..=film.thickest {
-    runs.push(
+    film_key.push(
       if look is :plain {
         Run { text: sketch.film_mark(shade) }
       } else {
@@ -79,8 +101,10 @@ pub fn key_line(look: Look) {
     )
   }
 
-  runs.push(Run { text: " soapy", style: muted })
-  line(runs)
+  film_key.push(Run { text: " soapy", style: muted })
+  keys: List<Phrase> =
+    ["← → or A D drop", "Space pause", "Q quit"].map(text => [Run { text, style: muted }])
+  line(spaced(keys, 3) + [film_key])
 }
 
 pub fn results(heat: Heat) -> List<Line> {
@@ -183,8 +207,27 @@ fn name_run(entry: Entry) -> Run {
   Run { text: name_of(entry).pad_end(4), style: Style { color, bold: true } }
 }
 
-fn line(runs: [Run]) {
-  ui.canvas(height: :fixed(1), (edit frame) => frame.put_row(0, 0, runs))
+// Puts a margin before the first phrase, and `gap` spaces before each of the others.
+fn spaced(phrases: [Phrase], gap: Size) -> List<Phrase> {
+  List.filled_by(
+    phrases.size,
+    at => [Run { text: " ".repeat(if at == 0 { 1 } else { gap }) }] + phrases[at],
+  )
+}
+
+fn width_of(phrases: [Phrase]) -> Int { phrases.sum(phrase => tui.row_width(phrase)) }
+
+// Shows as many of the phrases as fit, from the first.
+fn line(phrases: [Phrase]) {
+  ui.canvas(height: :fixed(1), (edit frame) => {
+    var runs = List<Run>()
+    for phrase in phrases {
+      if tui.row_width(runs) + tui.row_width(phrase) > frame.columns { break }
+      runs.extend(phrase)
+    }
+
+    frame.put_row(0, 0, runs)
+  })
 }
 
 fn clock(ticks: Size) -> Text {
