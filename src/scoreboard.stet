@@ -83,9 +83,10 @@ pub fn order_line(heat: Heat, columns: Size) {
     unplaced.push([name_run(entry), drops])
   }
 
-  fitting =
-    [spaced(placed, 5), spaced(placed, 2)].first_where(phrases => width_of(phrases) <= columns)
-  line(fitting else spaced(unplaced, 2))
+  var boats = spaced(placed, 5)
+  if width_of(boats) > columns { boats = spaced(placed, 2) }
+  if width_of(boats) > columns { boats = spaced(unplaced, 2) }
+  line(boats)
 }
 
 // The keys, and what the shades of the film mean.

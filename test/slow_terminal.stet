@@ -63,8 +63,9 @@ fn race(hold_up: fn(edit Link) fails error.Error) {
   link.terminal.add("3\r".bytes)
   link.wait_for("0:02.")
   hold_up(edit link)
-
   clocks = link.clocks()
+  _ = take child  // This kills it.
+
   for at in 1..clocks.size {
     if clocks[at] > clocks[at - 1] + 25 { panic("it jumped from {clocks[at - 1]} to {clocks[at]}") }
   }
