@@ -128,6 +128,11 @@ pub fn Race.release(edit self, entry: Entry, side: Side) {
         - if other == entry and (old @boats)[entry].can_release() { 1 } else { 0 }
   }
 
+  // One boat's drop doesn't count as another's, in refilling or in how long that has gone without.
+  claim every other in 0..boat_count {
+    other == entry or identical(@boats[other], (old @boats)[other])
+  }
+
   // The drop acts only through the water: it lands at the stern, on the chosen side.
   claim if (old @boats)[entry].can_release() {
     @surface.is_after_drop(old @surface, (old @boats)[entry].hull.stern(side))
