@@ -1,4 +1,6 @@
 # Reviews
+These say what each review found at the time. All three of their bugs have since been fixed, and the
+owner has settled their other points. README.md and NOTES.md say what holds today.
 
 ## 2027-01-09, at c548bea
 I found one bug, in how the rivals sail. I found no panic, no wrong score and no race without an end.
