@@ -126,12 +126,20 @@ test "a terminal of 256 colors or more gets the picture in color" {
   for mark in ["#", ".", ":", "░", "▒", "▓"] { expect not drawn.contains(mark) }
 }
 
+// A race from `--seed 3` in color, against ruthless rivals, in which the player never steers. With
+// Enter at 1s and no pause, this is when its clock shows 0:30.05.
+const half_a_minute_in = 34075ms
+
+// Whether the screen has that race's clock and the rivals' drops at that point.
+fn shows_seed_3_race(screen: Frame) -> Bool {
+  ["0:30.05", "Ruby  54", "Moss  66", "Gold  77"].all(shown => screen.text().contains(shown))
+}
+
 test "a seed gives the same race with 256 colors as in full color" {
   set_time_limit(120s)
   set_up(each(of_256_colors, full_color))
   Stdin.after(1s, "3\r")
-  text = screens_at([34075ms])[0].text()
-  for shown in ["0:30.05", "Ruby  54", "Moss  66", "Gold  77"] { expect text.contains(shown) }
+  expect shows_seed_3_race(screens_at([half_a_minute_in])[0])
 }
 
 test "screen with 256 colors gets all 16 shades, and the same race from a seed as xterm does" {
@@ -139,11 +147,8 @@ test "screen with 256 colors gets all 16 shades, and the same race from a seed a
   set_up([("TERM", each("screen-256color", "screen.xterm-256color"))])
   if each(false, true) { Env.vars["COLORTERM"] = "truecolor" }
   Stdin.after(1s, "3\r")
-  screen = screens_at([34075ms])[0]
-  expect Set.of(key_colors(screen)).size == 16
-  for shown in ["0:30.05", "Ruby  54", "Moss  66", "Gold  77"] {
-    expect screen.text().contains(shown)
-  }
+  screen = screens_at([half_a_minute_in])[0]
+  expect Set.of(key_colors(screen)).size == 16 and shows_seed_3_race(screen)
 }
 
 test "a regatta's first heat is the single race of the same seed, and only it names a heat" {
@@ -151,8 +156,9 @@ test "a regatta's first heat is the single race of the same seed, and only it na
   set_up(full_color)
   keys = each("m3\r", "3\r")
   Stdin.after(1s, keys)
-  text = screens_at([34075ms])[0].text()
-  for shown in ["0:30.05", "Ruby  54", "Moss  66", "Gold  77"] { expect text.contains(shown) }
+  screen = screens_at([half_a_minute_in])[0]
+  text = screen.text()
+  expect shows_seed_3_race(screen)
   expect if keys == "3\r" { not text.contains("Heat") } else { text.contains("Heat 1/4") }
 }
 
@@ -189,8 +195,7 @@ test "T does nothing in a countdown, in a race or at the question" {
     Stdin.after(time, keys)
   }
 
-  text = screens_at([34075ms])[0].text()
-  for shown in ["0:30.05", "Ruby  54", "Moss  66", "Gold  77"] { expect text.contains(shown) }
+  expect shows_seed_3_race(screens_at([half_a_minute_in])[0])
 }
 
 // Each character of a row, with its style.

@@ -138,10 +138,16 @@ test "of two boats that finish in the same tick, the one that's farther past the
   expect race.standings()[..2] == [winner, loser]
 }
 
-// A race in which boat 0 has just released its last drop. The others fell on the far straight.
+// Lets this many spent drops fall out of the way, on the far straight. A helper that takes drops
+// from a boat needs this, since every drop that was paid for has fallen somewhere.
+fn dump_drops(edit surface: Water, count: Int) {
+  for _ in 0..count { surface.add_drop(basin.point_at(100.0, 12.0)) }
+}
+
+// A race in which boat 0 has just released its last drop.
 fn after_last_drop() -> Race {
   var race = new_race()
-  for _ in 1..drops_per_boat { race.surface.add_drop(basin.point_at(100.0, 12.0)) }
+  dump_drops(edit race.surface, drops_per_boat - 1)
   race.boats[0].drops_left = 1
   race.release(0, :left)
   race
@@ -216,7 +222,7 @@ pub fn tallied(ticks: Size, tallies: [Tally; boat_count]) -> Race {
   for entry, tally in tallies {
     race.boats[entry].progress = tally.progress
     race.boats[entry].drops_left = tally.drops_left
-    for _ in tally.drops_left..drops_per_boat { race.surface.add_drop(basin.point_at(100.0, 12.0)) }
+    dump_drops(edit race.surface, drops_per_boat - tally.drops_left)
   }
 
   race
@@ -231,7 +237,7 @@ pub fn ended(finishers: [Entry], out: [Entry] = []) -> Race {
   }
 
   for place, entry in out {
-    for _ in 0..drops_per_boat { race.surface.add_drop(basin.point_at(100.0, 12.0)) }
+    dump_drops(edit race.surface, drops_per_boat)
     race.boats[entry] = Boat {
       hull: race.boats[entry].hull,
       progress: finish_mark - 1000 * (place + 1),
