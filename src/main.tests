@@ -68,6 +68,23 @@ test "the same seed draws the same lanes" {
   expect drawn_with_seed("3") != drawn_with_seed("4")
 }
 
+test "a seed that isn't a whole number below 2^32 is refused in one line" {
+  run_as_written()  // If the message were lost, there would be nothing to check.
+  Env.arguments = ["--seed", each("x", "-1", "4294967296")]
+  expect main() == 2 and Stdout.out.is_empty()
+  expect Log.lines.size == 1 and Log.lines[0].lines().size == 1 and Log.lines[0].contains("--seed")
+}
+
+test "the largest seed starts a race, and another after it" {
+  set_up(full_color)
+  Env.arguments = ["--seed", "4294967295"]
+  for (time, keys) in [(1s, "\r"), (2500ms, " "), (3s, "r")] { Stdin.after(time, keys) }
+  screens = screens_at([1500ms, 2400ms, 2900ms, 3500ms])
+  for at, shown in ["Ready... 3", "Ready... 2", "Paused", "Ready... 3"] {
+    expect screens[at].text().contains(shown)
+  }
+}
+
 // Starts the program with `--seed 3`, and with just these variables in its environment.
 fn set_up(variables: [(Text, Text)]) {
   run_as_written()  // If a key were lost, the program would rightly keep running.
@@ -88,6 +105,7 @@ fn watch(times: [Duration]) -> List<Frame> {
   start = Clock.monotonic()
   for time in times {
     _ = tasks.sleep(start + time - Clock.monotonic())
+    pane.resize(Terminal.columns, Terminal.rows)
     _ = pane.push(Stdout.out[shown..])
     shown = Stdout.out.size
     screens.push(pane.frame(0))
@@ -160,6 +178,54 @@ test "a regatta's first heat is the single race of the same seed, and only it na
   text = screen.text()
   expect shows_seed_3_race(screen)
   expect if keys == "3\r" { not text.contains("Heat") } else { text.contains("Heat 1/4") }
+}
+
+test "without colors, the same seed gives a race of its own" {
+  set_time_limit(120s)
+  set_up(no_color)
+  Stdin.after(1s, "3\r")
+  text = screens_at([half_a_minute_in])[0].text()
+  for shown in ["0:30.05", "Ruby  51", "Moss  59", "Gold  79"] { expect text.contains(shown) }
+  expect text.lines()[0].trim_end().ends_with(" 5 to spare")
+}
+
+test "Enter carries on from a pause, and the race is as if there had been none" {
+  set_time_limit(120s)
+  set_up(full_color)
+  for (time, keys) in [(1s, each("3\r", "m3\r")), (9025ms, " "), (11025ms, "\r")] {
+    Stdin.after(time, keys)
+  }
+
+  // The next tick is a whole twentieth of a second after Enter, so the pause costs 25 ms more.
+  [paused, later] = screens_at([11s, half_a_minute_in + 2025ms]) else panic("a screen is missing")
+  expect paused.text().contains("Paused") and paused.text().contains("0:05.00")
+  expect shows_seed_3_race(later)
+}
+
+test "resizing the terminal doesn't change the race" {
+  set_time_limit(120s)
+  set_up(full_color)
+  Stdin.after(1s, "3\r")
+  for (time, columns, rows) in [(9s, 40, 12), (14s, 120, 40), (19s, 80, 24)] {
+    Terminal.after(time, columns, rows)
+  }
+
+  screens = screens_at([13s, 18s, half_a_minute_in])
+  for at, last_row in [11, 39, 23] {
+    expect screens[at].text().lines()[last_row].contains("Q quit")
+  }
+
+  expect shows_seed_3_race(screens[2])
+}
+
+test "Alt+R restarts a single race without asking, and only pauses a regatta" {
+  set_time_limit(120s)
+  set_up(full_color)
+  (start, expected) = each(("3\r", ["Ready... 3", "0:00.00"]), ("m3\r", ["Paused", "0:05.00"]))
+  Stdin.after(1s, start)
+  Stdin.after(9025ms, "\x1br")
+  text = screens_at([9500ms])[0].text()
+  expect expected.all(shown => text.contains(shown)) and not text.contains("?")
 }
 
 test "in a regatta, Q in a pause asks, as does Alt+Q, and Y then exits with 0" {

@@ -717,6 +717,44 @@ test "a narrow terminal shows all four boats with their drops, and cuts nothing 
   for shown in ["Heat 1/4", "0:00.00", "Drops 120"] { expect top.contains(shown) }
 }
 
+test "as the terminal narrows, each line gives things up at these widths" {
+  var app = App(3)
+  for command in [Command.choose(:ruthless), :confirm] { app.obey(command) }
+
+  expect lines_around(app, 53)[0].ends_with("Drops 120 █████ 0 to spare")
+  for columns in [52, 48] {
+    expect lines_around(app, columns)[0].ends_with("Drops 120  0 to spare")
+  }
+
+  expect lines_around(app, 47)[0].ends_with("Drops 120")
+
+  expect lines_around(app, 55)[1] == " 1st You  120  2nd Gold 120  3rd Moss 120  4th Ruby 120"
+  for columns in [54, 39] {
+    expect lines_around(app, columns)[1] == " You  120  Gold 120  Moss 120  Ruby 120"
+  }
+
+  expect lines_around(app, 38)[1].ends_with("Moss 120")
+
+  for (columns, end) in [(72, "soapy"), (71, "Q quit"), (39, "Q quit"), (38, "Space pause")] {
+    expect lines_around(app, columns)[2].ends_with(end)
+  }
+}
+
+test "a player who's out is 120 short, in red, and Enter starts the next race at once" {
+  set_time_limit(120s)
+  var game = game_of(App(3))
+  _ = game.play("3\r")
+  squander(edit game.app)
+  top = lines_around(game.app, 80)[0]
+  expect top.ends_with("0:35.75   Drops 0 {"░".repeat(20)} 120 short")
+  expect game.frame().runs()[0].first_where(run => run.text.contains("120 short"))?.style.color
+    == :red
+
+  expect game.app.is_running() and game.play("\r").contains("Ready... 3")
+  expect squeezed(lines_around(game.app, 80)[1])
+    == "1st You 120 2nd Moss 120 3rd Gold 120 4th Ruby 120"
+}
+
 // Whether the line is some of these phrases, each whole and in their order, and nothing else.
 fn is_made_of(line: Str, phrases: [Text]) -> Bool {
   var rest = line.words().map(word => "{word} ").join("")
