@@ -33,15 +33,15 @@ pub type Command =
   | yes
   | no
 
-// Where a yes to the question leads.
-pub type Exit = out_of_program | to_title | to_next_start
+// What the player is asked before a key takes them away from a race or a regatta.
+pub type Question = quit_program | quit_to_title | leave_table
 
 pub type App {
   pub readonly heat: Heat,
   pub readonly regatta: Regatta? = none,  // The one that the heat is part of.
   pub readonly phase: Phase = :title,
-  // Whether to leave. The question holds everything else as it was, so a no has nothing to restore.
-  pub readonly question: Exit? = none,
+  // A question holds everything else as it was, so a no has nothing to restore.
+  pub readonly question: Question? = none,
   // What the player has chosen for the next start.
   pub readonly level: Level = :gentle,
   pub readonly format: Format = :single_race,
@@ -49,9 +49,9 @@ pub type App {
 }
   // The player is never left to watch: the results are up just when their boat is finished or out.
   claim (@phase is :results) == (@heat.race.boats[heat.player].status is not :racing)
-  claim if @is_asking() { @is_in_race() }
-  claim if @question is some(:to_title) { @phase is :paused(_) | :results }
-  claim if @question is some(:to_next_start) { @is_at_final_table() }
+  claim if @is_asking() { @needs_yes_to_quit() }
+  claim if @question is some(:quit_to_title) { @phase is :paused(_) | :results }
+  claim if @question is some(:leave_table) { @is_at_final_table() }
   // However the title was reached, nothing is left there of an earlier race.
   claim if @phase is :title { @regatta is none and @is_fresh() }
   // All the soap that was dropped, in this heat or an earlier one, is on the water or has drained.
@@ -77,10 +77,15 @@ spec fn App.is_at_final_table(self) -> Bool {
 
 // T works in a pause or at the results. In an unfinished regatta, it takes a yes as well.
 spec fn App.goes_to_title_on(self, command: Command) -> Bool {
-  if @question is some(exit) { return exit is :to_title and command is :yes }
+  if @question is some(question) { return question is :quit_to_title and command is :yes }
   command is :go_to_title
     and @phase is :paused(_) | :results
-    and if @regatta is some(regatta) { regatta.earlier.size == 3 and @heat.race.is_over() }
+    and (@regatta is none or @is_at_final_table())
+}
+
+// Whether this is the yes that leaves the final table for the next start.
+spec fn App.leaves_table_on(self, command: Command) -> Bool {
+  @question is some(:leave_table) and command is :yes
 }
 
 pub fn App.new(seed: Int, look: Look = :full_color) -> App {
@@ -94,13 +99,13 @@ pub fn App.obey(edit self, command: Command) {
     or (old @phase is :title | :results and command is :confirm)
     or (old @phase is :paused(_) and command is :restart and old @regatta is none)
     or (old self).goes_to_title_on(command)
-    or (old @question is some(:to_next_start) and command is :yes)
+    or (old self).leaves_table_on(command)
 
   // Nothing but a yes to the question throws away or changes an unfinished regatta. Enter only ends
   // its heat as waiting would have, or else records the heat that has ended and lines up the next.
   claim if old @regatta is some(before)
       and not before.is_over(old @heat.race)
-      and not (old @question is some(:to_title) and command is :yes) {
+      and not (old @question is some(:quit_to_title) and command is :yes) {
     @regatta is some(after)
       and @level == old @level
       and @format == old @format
@@ -123,7 +128,7 @@ pub fn App.obey(edit self, command: Command) {
 
   // Enter there only asks.
   claim if (old self).is_at_final_table() and old @question is none and command is :confirm {
-    identical(self, App { ..old self, question: :to_next_start })
+    identical(self, App { ..old self, question: :leave_table })
   }
 
   // Until the player's race is over, they can always stop the clock.
@@ -132,11 +137,11 @@ pub fn App.obey(edit self, command: Command) {
   }
 
   // However often Q and the steering keys are pressed, it still takes a yes to quit.
-  claim if (old self).is_in_race() and command is :quit | :drop(_) { @is_in_race() }
+  claim if (old self).needs_yes_to_quit() and command is :quit | :drop(_) { @needs_yes_to_quit() }
 
   // The question holds the moment at which it was asked, and only an answer ends it.
-  claim if command is :quit and (old self).is_in_race() and old @question is none {
-    identical(self, App { ..old self, question: :out_of_program })
+  claim if command is :quit and (old self).needs_yes_to_quit() and old @question is none {
+    identical(self, App { ..old self, question: :quit_program })
   }
 
   claim if old @question is not none {
@@ -145,7 +150,7 @@ pub fn App.obey(edit self, command: Command) {
     } else {
       identical(self, old self)
         or (old self).goes_to_title_on(command)
-        or (old @question is some(:to_next_start) and command is :yes)
+        or (old self).leaves_table_on(command)
     }
   }
 
@@ -164,13 +169,12 @@ pub fn App.obey(edit self, command: Command) {
   } else if command is :go_to_title
       and old @phase is :paused(_) | :results
       and old @question is none {
-    identical(self, App { ..old self, question: :to_title })
+    identical(self, App { ..old self, question: :quit_to_title })
   }
 
   // Nothing of what was left reaches a start from the title or the final table: no soap, no points
   // and no waiting key.
-  claim if (old @phase is :title and command is :confirm)
-      or (old @question is some(:to_next_start) and command is :yes) {
+  claim if (old @phase is :title and command is :confirm) or (old self).leaves_table_on(command) {
     identical(@heat, Heat(old @seed, old @level, old @heat.look))
       and @phase is :countdown(_)
       and @question is none
@@ -179,10 +183,10 @@ pub fn App.obey(edit self, command: Command) {
       and if @regatta is some(new) { new.earlier.is_empty() }
   }
 
-  if @question is some(exit) {
+  if @question is some(question) {
     if command is :no | :pause | :confirm { @question = none }
-    if command is :yes and exit is :to_title { @go_to_title() }
-    if command is :yes and exit is :to_next_start {
+    if command is :yes and question is :quit_to_title { @go_to_title() }
+    if command is :yes and question is :leave_table {
       @question = none
       @start()
     }
@@ -196,7 +200,7 @@ pub fn App.obey(edit self, command: Command) {
     (_, :confirm) if @can_choose() => if @regatta is none {
       @start()
     } else {
-      @question = :to_next_start
+      @question = :leave_table
     }
     (:results, :confirm) => if @heat.race.is_over() {
       @start_next_heat()
@@ -205,14 +209,14 @@ pub fn App.obey(edit self, command: Command) {
     }
     (:paused(_), :restart) if @regatta is none => @start()
     (:paused(_) | :results, :go_to_title) => if @has_unfinished_regatta() {
-      @question = :to_title
+      @question = :quit_to_title
     } else {
       @go_to_title()
     }
     (:racing, :drop(side)) => @heat.ask_for_drop(side)
     (:countdown(left), :pause) => @phase = :paused(left)
     (:racing, :pause) => @phase = :paused(none)
-    (_, :quit) if @asks_before_quitting() => @question = :out_of_program
+    (_, :quit) if @asks_before_quitting() => @question = :quit_program
     (:paused(held), :pause | :confirm) => @phase = resumed(held)
     else => {}
   }
@@ -228,13 +232,13 @@ fn resumed(countdown_left: Size?) -> Phase {
 
 // Whether a command ends the program.
 pub fn App.quits_on(self, command: Command) -> Bool {
-  claim if @is_in_race() {
-    result == (@question is some(:out_of_program) and command is :yes)
+  claim if @needs_yes_to_quit() {
+    result == (@question is some(:quit_program) and command is :yes)
   }
 
-  claim if not @is_in_race() { result == (command is :quit) }
+  claim if not @needs_yes_to_quit() { result == (command is :quit) }
 
-  if @question is some(exit) { return command is :yes and exit is :out_of_program }
+  if @question is some(question) { return command is :yes and question is :quit_program }
   command is :quit and not @asks_before_quitting()
 }
 
@@ -244,8 +248,11 @@ fn App.asks_before_quitting(self) -> Bool {
   @regatta is not none or @phase is :countdown(_) | :racing
 }
 
-// Whether the player is in a regatta, or has a single race to lose and hasn't paused it.
-spec fn App.is_in_race(self) -> Bool { @regatta is not none or @phase is :countdown(_) | :racing }
+// This holds all through a regatta, even at its final table, and in a single race that isn't paused
+// or over. It's only for the claims, so keep it apart from `asks_before_quitting`.
+spec fn App.needs_yes_to_quit(self) -> Bool {
+  @regatta is not none or @phase is :countdown(_) | :racing
+}
 
 // Whether the player can choose what to race next, and start it.
 pub fn App.can_choose(self) -> Bool {
@@ -303,7 +310,9 @@ pub fn App.tick(edit self) {
     @heat.race.ticks == old @heat.race.ticks + 1
   }
 
-  claim if (old self).is_in_race() { @is_in_race() or @heat.own_boat().status is not :racing }
+  claim if (old self).needs_yes_to_quit() {
+    @needs_yes_to_quit() or @heat.own_boat().status is not :racing
+  }
 
   // Waiting only lets the rivals race on. Once they're done, lingering changes nothing at all.
   claim identical(@regatta, old @regatta)

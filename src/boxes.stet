@@ -1,6 +1,6 @@
 // What each box says, and which one is open.
 import extra/tui { Run, Style }
-import ./app { App, Exit, Format }
+import ./app { App, Question, Format }
 import ./notice { Line, Notice, blank, keys, text }
 import ./pilot { Level }
 import ./points
@@ -20,12 +20,12 @@ pub fn open_box(app: App) -> Notice? {
   }
 }
 
-pub fn question(app: App, exit: Exit) -> Notice {
+pub fn question(app: App, asked: Question) -> Notice {
   quitting = if app.regatta is none { "Quit this race?" } else { "Quit this regatta?" }
-  (heading, yes) = match exit {
-    :out_of_program => (quitting, "Y quit")
-    :to_title => (quitting, "Y quit to the title")
-    :to_next_start => ("Leave this table?", "Y race")
+  (heading, yes) = match asked {
+    :quit_program => (quitting, "Y quit")
+    :quit_to_title => (quitting, "Y quit to the title")
+    :leave_table => ("Leave this table?", "Y race")
   }
 
   Notice { heading, lines: [keys([yes, "N, Space, P, Esc or Enter carry on"])] }

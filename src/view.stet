@@ -65,7 +65,7 @@ pub fn show(edit app: App, is_terminal_behind: Bool) {
     scoreboard.order_line(app.heat, columns)
     scoreboard.key_line(app.heat.look)
     if boxes.open_box(app) is some(box) { box.show((columns, rows), is_covered: app.is_asking()) }
-    if app.question is some(exit) { boxes.question(app, exit).show((columns, rows)) }
+    if app.question is some(asked) { boxes.question(app, asked).show((columns, rows)) }
   })
 }
 
