@@ -4,7 +4,7 @@ import ./heat { Heat }
 import ./hull { Side }
 import ./pilot { Level }
 import ./race
-import ./regatta { Regatta }
+import ./regatta { Regatta, Stage }
 import ./water
 
 const countdown_ticks = 3 * race.ticks_per_second
@@ -35,6 +35,9 @@ pub type Command =
 
 // What the player is asked before a key takes them away from a race or a regatta.
 pub type Question = quit_program | quit_to_title | leave_table
+
+// Whether the program ends after a command.
+pub type Outcome = play_on | quit
 
 pub type App {
   pub readonly heat: Heat,
@@ -92,7 +95,7 @@ pub fn App.new(seed: Int, look: Look = :full_color) -> App {
   App { heat: Heat(seed, :gentle, look), seed }
 }
 
-pub fn App.obey(edit self, command: Command) {
+pub fn App.obey(edit self, command: Command) -> ignorable Outcome {
   // Only a drop in mid-race, a new race or heat, a skipped wait or the title touches the heat.
   claim identical(@heat, old @heat)
     or (old @phase is :racing and command is :drop(_) and identical(@heat.race, old @heat.race))
@@ -183,63 +186,95 @@ pub fn App.obey(edit self, command: Command) {
       and if @regatta is some(new) { new.earlier.is_empty() }
   }
 
-  if @question is some(question) {
-    if command is :no | :pause | :confirm { @question = none }
-    if command is :yes and question is :quit_to_title { @go_to_title() }
-    if command is :yes and question is :leave_table {
+  // Where a yes is needed, only that ends the program. Anywhere else, Q does so at once.
+  claim (result is :quit)
+    == if (old self).needs_yes_to_quit() {
+      old @question is some(:quit_program) and command is :yes
+    } else {
+      command is :quit
+    }
+
+  if @question is some(asked) { return @answer(asked, command) }
+  match command {
+    :drop(side) => if @phase is :racing { @heat.ask_for_drop(side) }
+    :choose(level) => if @can_choose() { @level = level }
+    :switch_format => if @can_choose() { @format = other_than(@format) }
+    :confirm => @confirm()
+    :pause => @toggle_pause()
+    :restart => if @phase is :paused(_) and @regatta is none { @start() }
+    :go_to_title => @try_to_go_to_title()
+    :quit => return @try_to_quit()
+    :yes | :no => {}
+  }
+
+  :play_on
+}
+
+// Enter does what the open box offers.
+fn App.confirm(edit self) {
+  proved require not @is_asking()
+
+  match @phase {
+    :title => @start()
+    :countdown(_) | :racing => {}
+    :paused(_) => @toggle_pause()
+    :results => if @regatta is none { @start() } else { @go_on_with_regatta() }
+  }
+}
+
+// What Enter does at the results of a heat.
+fn App.go_on_with_regatta(edit self) {
+  proved require @phase is :results and not @is_asking()
+
+  regatta = @regatta else panic("a single race has no heats")
+  match regatta.stage(@heat.race) {
+    :heat_under_way => @heat.run_to_end()
+    :between_heats => @start_next_heat()
+    :final_table => @question = :leave_table
+  }
+}
+
+fn App.toggle_pause(edit self) {
+  proved require not @is_asking()
+
+  match @phase {
+    :countdown(left) => @phase = :paused(left)
+    :racing => @phase = :paused(none)
+    :paused(some(left)) => @phase = :countdown(left)
+    :paused(none) => @phase = :racing
+    :title | :results => {}
+  }
+}
+
+// While a question is up, every command comes here, and any but an answer is ignored.
+fn App.answer(edit self, asked: Question, command: Command) -> Outcome {
+  match (command, asked) {
+    (:no | :pause | :confirm, _) => @question = none
+    (:yes, :quit_program) => return :quit
+    (:yes, :quit_to_title) => @go_to_title()
+    (:yes, :leave_table) => {
       @question = none
       @start()
     }
-
-    return
-  }
-
-  match (@phase, command) {
-    (_, :choose(level)) if @can_choose() => @level = level
-    (_, :switch_format) if @can_choose() => @format = other_than(@format)
-    (_, :confirm) if @can_choose() => if @regatta is none {
-      @start()
-    } else {
-      @question = :leave_table
-    }
-    (:results, :confirm) => if @heat.race.is_over() {
-      @start_next_heat()
-    } else {
-      @heat.run_to_end()
-    }
-    (:paused(_), :restart) if @regatta is none => @start()
-    (:paused(_) | :results, :go_to_title) => if @has_unfinished_regatta() {
-      @question = :quit_to_title
-    } else {
-      @go_to_title()
-    }
-    (:racing, :drop(side)) => @heat.ask_for_drop(side)
-    (:countdown(left), :pause) => @phase = :paused(left)
-    (:racing, :pause) => @phase = :paused(none)
-    (_, :quit) if @asks_before_quitting() => @question = :quit_program
-    (:paused(held), :pause | :confirm) => @phase = resumed(held)
     else => {}
   }
+
+  :play_on
+}
+
+fn App.try_to_quit(edit self) -> Outcome {
+  if not @asks_before_quitting() { return :quit }
+  @question = :quit_program
+  :play_on
+}
+
+fn App.try_to_go_to_title(edit self) {
+  if @phase is not :paused(_) | :results { return }
+  if @has_unfinished_regatta() { @question = :quit_to_title } else { @go_to_title() }
 }
 
 fn other_than(format: Format) -> Format {
   if format is :single_race { :regatta } else { :single_race }
-}
-
-fn resumed(countdown_left: Size?) -> Phase {
-  if countdown_left is some(left) { :countdown(left) } else { :racing }
-}
-
-// Whether a command ends the program.
-pub fn App.quits_on(self, command: Command) -> Bool {
-  claim if @needs_yes_to_quit() {
-    result == (@question is some(:quit_program) and command is :yes)
-  }
-
-  claim if not @needs_yes_to_quit() { result == (command is :quit) }
-
-  if @question is some(question) { return command is :yes and question is :quit_program }
-  command is :quit and not @asks_before_quitting()
 }
 
 pub fn App.is_asking(self) -> Bool { @question is not none }
@@ -254,9 +289,9 @@ spec fn App.needs_yes_to_quit(self) -> Bool {
   @regatta is not none or @phase is :countdown(_) | :racing
 }
 
-// Whether the player can choose what to race next, and start it.
+// Whether the player can choose what to race next.
 pub fn App.can_choose(self) -> Bool {
-  if @regatta is some(regatta) { regatta.is_over(@heat.race) } else { @phase is :title | :results }
+  @phase is :title | :results and not @has_unfinished_regatta()
 }
 
 fn App.has_unfinished_regatta(self) -> Bool {
@@ -285,7 +320,7 @@ fn App.start(edit self) {
 }
 
 fn App.start_next_heat(edit self) {
-  proved require @heat.race.is_over() and not @can_choose() and not @is_asking()
+  proved require @heat.race.is_over() and @has_unfinished_regatta() and not @is_asking()
 
   edit regatta = @regatta else panic("a single race has no next heat")
   regatta.move_on_from(@heat.race)

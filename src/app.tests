@@ -5,6 +5,8 @@ fn wait(edit app: App, seconds: Int) {
   for _ in 0..seconds * race.ticks_per_second { app.tick() }
 }
 
+fn quits_on(take app: App, command: Command) -> Bool { app.obey(command) is :quit }
+
 fn racing() -> App {
   var app = App(1)
   app.obey(:confirm)
@@ -172,11 +174,10 @@ test "the final table leads to what's chosen there, with a new draw and on clean
   is_switched = each(false, true)
   if is_switched { app.obey(:switch_format) }
   app.obey(:choose(:keen))
-  expect not app.quits_on(:quit)
+  expect not quits_on(app, :quit)
 
   app.obey(:confirm)
-  expect not app.quits_on(:yes)
-  app.obey(:yes)
+  expect app.obey(:yes) is :play_on
   expect app.regatta == if is_switched { none } else { Regatta() }
   expect races_like(edit app, Heat(4, :keen))
 }
@@ -184,7 +185,7 @@ test "the final table leads to what's chosen there, with a new draw and on clean
 test "a regatta can be chosen at a single race's results, where Q still quits at once" {
   var app = stranded()
   app.obey(:switch_format)
-  expect app.regatta is none and app.quits_on(:quit)
+  expect app.regatta is none and quits_on(app, :quit)
   app.obey(:confirm)
   expect app.regatta == Regatta() and app.heat.race.surface.drops == 0
 }
@@ -201,9 +202,8 @@ test "short of a yes, a regatta only moves on, and keeps its heats" (moves: [Mov
     match move {
       :command(command) => {
         is_yes = app.is_asking() and command is :yes
-        expect app.quits_on(command) == (is_yes and not was_asked_by_t)
         if not app.is_asking() { was_asked_by_t = command is :go_to_title }
-        app.obey(command)
+        expect (app.obey(command) is :quit) == (is_yes and not was_asked_by_t)
         if is_yes and was_asked_by_t {
           expect app.phase is :title and app.regatta is none
           return

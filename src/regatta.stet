@@ -11,6 +11,8 @@ spec fn has_ended(heat: Race) -> Bool {
   every boat in heat.boats { boat.status is :finished(_) | :stranded }
 }
 
+pub type Stage = heat_under_way | between_heats | final_table
+
 pub fn Regatta.new() -> Regatta { Regatta { earlier: [] } }
 
 // The number of the current heat, counting from 1.
@@ -29,6 +31,11 @@ pub fn Regatta.is_over(self, current: Race) -> Bool {
   claim result == (@earlier.size == 3 and has_ended(current))
 
   @heat_number() == heat_count and current.is_over()
+}
+
+pub fn Regatta.stage(self, current: Race) -> Stage {
+  if @is_over(current) { return :final_table }
+  if current.is_over() { :between_heats } else { :heat_under_way }
 }
 
 pub fn Regatta.move_on_from(edit self, take current: Race) {

@@ -42,7 +42,7 @@ pub fn show(edit app: App, is_terminal_behind: Bool) {
 
     // Other keys go on to the open box, which Page Up and Page Down scroll.
     command = command_for(key) else return false
-    if app.quits_on(command) { ui.quit() } else { app.obey(command) }
+    if app.obey(command) is :quit { ui.quit() }
     true
   })
 
