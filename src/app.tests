@@ -5,8 +5,6 @@ fn wait(edit app: App, seconds: Int) {
   for _ in 0..seconds * race.ticks_per_second { app.tick() }
 }
 
-fn quits_on(take app: App, command: Command) -> Bool { app.obey(command) is :quit }
-
 fn racing() -> App {
   var app = App(1)
   app.obey(:confirm)
