@@ -1,21 +1,24 @@
 // What each box says, and which one is open.
 import extra/tui { Run, Style }
 import ./app { App, Question, Format }
+import ./labels { bold }
 import ./notice { Line, Notice, blank, keys, text }
 import ./pilot { Level }
 import ./points
 import ./race
 import ./regatta { Regatta }
-import ./scoreboard
-
-const bold = Style { bold: true }
+import ./results
 
 // The question covers this box, if it's asked.
 pub fn open_box(app: App) -> Notice? {
   match app.phase {
     :title => title(app)
     :paused(_) => paused(app)
-    :results => if app.regatta is some(regatta) { heat_results(app, regatta) } else { results(app) }
+    :results => if app.regatta is some(regatta) {
+      heat_results(app, regatta)
+    } else {
+      race_results(app)
+    }
     :countdown(_) | :racing => none
   }
 }
@@ -41,30 +44,30 @@ fn paused(app: App) -> Notice {
   Notice { heading: "Paused", lines: [offered] }
 }
 
-fn results(app: App) -> Notice {
+fn race_results(app: App) -> Notice {
   Notice {
-    heading: scoreboard.verdict(app.heat),
-    lines: scoreboard.results(app.heat) + [blank()] + next_race(app),
+    heading: results.verdict(app.heat),
+    lines: results.times(app.heat) + [blank()] + next_race(app),
   }
 }
 
 // The heat's times, and once it has ended, the table.
 fn heat_results(app: App, regatta: Regatta) -> Notice {
-  heading = "Heat {regatta.heat_number()}: {scoreboard.verdict(app.heat)}"
-  times = scoreboard.results(app.heat) + [blank()]
+  heading = "Heat {regatta.heat_number()}: {results.verdict(app.heat)}"
+  times = results.times(app.heat) + [blank()]
   if not app.heat.race.is_over() {
     return Notice { heading, lines: times + [keys(["Enter skip the wait", "Q quit", "T title"])] }
   }
 
   rows = points.table_of(regatta.ended_heats(app.heat.race))
-  lines = times + scoreboard.points_table(rows) + [blank()]
+  lines = times + results.points_table(rows) + [blank()]
   if not regatta.is_over(app.heat.race) {
     next = "Enter start heat {regatta.heat_number() + 1}"
     return Notice { heading, lines: lines + [keys([next, "Q quit", "T title"])] }
   }
 
   Notice {
-    heading: scoreboard.regatta_verdict(rows[0].entry),
+    heading: results.regatta_verdict(rows[0].entry),
     lines: [text(heading)] + lines + next_race(app),
   }
 }

@@ -6,10 +6,11 @@ import ./app
 import ./basin
 import ./hull { Hull }
 import ./picture
-import ./scoreboard
+import ./results
 import ./sketch
 import ./view
 import ./water { Water }
+import ./island
 
 // Runs a whole heat in which a pilot presses the player's keys.
 fn raced(seed: Int, level: Level, own_level: Level, look: Look = :full_color) -> Heat {
@@ -107,7 +108,7 @@ test "the player is told of a win only if nobody finished sooner" {
     heat = raced(seed, :keen, :keen)
     :finished(own_tick) = heat.own_boat().status else continue
     sooner = heat.race.boats.count(boat => boat.status is :finished(tick) and tick < own_tick)
-    expect scoreboard.verdict(heat) == verdicts[sooner]
+    expect results.verdict(heat) == verdicts[sooner]
     places.add(sooner)
   }
 
@@ -403,7 +404,7 @@ test "on any terminal, two shades are alike to the rivals just when they're draw
 
 test "the player is warned of the same thick soap on every terminal" {
   (shade, look) = (each(9, 10), each(Look.all))
-  call = scoreboard.call(app.racing_in(with_patch(shade, look)))
+  call = island.call(app.racing_in(with_patch(shade, look)))
   expect (call == "Thick soap. Find cleaner water") == (shade == 10)
 }
 

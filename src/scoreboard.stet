@@ -1,29 +1,20 @@
-// The words and numbers around the basin.
+// The three lines of words and numbers above and below the basin.
 import extra/term_ui as ui
 import extra/tui { Run, Style }
 import ./app { App }
-import ./basin
-import ./film { Film, Look }
-import ./heat { Heat, name_of, player }
-import ./hull { Hull }
-import ./notice { Line }
+import ./film { Look }
+import ./heat { Heat }
+import ./labels { bold, clock, muted, name_run, own_place, places }
 import ./picture
-import ./points { Row }
-import ./race { Boat, Entry }
+import ./race { Boat }
 import ./regatta { heat_count }
 import ./sketch
 
-const places: [Str; race.boat_count] = ["1st", "2nd", "3rd", "4th"]
-
 const widest_gauge = 20
 const narrowest_gauge = 5
-const bold = Style { bold: true }
-const muted = Style { dim: true }
 
 // Words and numbers that are shown together or not at all.
 type Phrase = List<Run>
-
-pub fn own_place(heat: Heat) -> Str { places[heat.race.place_of(player)] }
 
 // Which heat it is, if any, and the player's lap, place, time and drops.
 pub fn top_line(app: App, columns: Size) {
@@ -108,106 +99,6 @@ pub fn key_line(look: Look) {
   line(spaced(keys, 3) + [film_key])
 }
 
-pub fn results(heat: Heat) -> List<Line> {
-  var lines = List<Line>()
-  for place, entry in heat.race.standings() {
-    runs: List<Run> = [
-      Run { text: if heat.race.has_place(entry) { "{places[place]}  " } else { "     " } },
-      name_run(entry),
-      Run { text: "  {outcome(heat.race.boats[entry])}" },
-    ]
-    lines.push(Line { phrases: [runs] })
-  }
-
-  lines
-}
-
-pub fn verdict(heat: Heat) -> Text {
-  if heat.own_boat().status is :stranded { return "Out of soap" }
-  if heat.race.standings()[0] == player { "You win!" } else { "You came {own_place(heat)}" }
-}
-
-pub fn regatta_verdict(winner: Entry) -> Text {
-  if winner == player { "You win the regatta!" } else { "{name_of(winner)} wins the regatta" }
-}
-
-// Each boat's points for each heat and its total, and then how any ties were broken.
-pub fn points_table(rows: [Row]) -> List<Line> {
-  numbers = List.filled_by(heat_count, at => "  {at + 1}").join("")
-  var lines: List<Line> = [notice.text("     Heat{numbers}  Total", muted)]
-  for place, row in rows {
-    cells = row.points.map(won => "  {won}").join("") + "  -".repeat(heat_count - row.points.size)
-    runs: List<Run> = [
-      Run { text: "{places[place]}  " },
-      name_run(row.entry),
-      Run { text: cells },
-      Run { text: "{row.total}".pad_start(7), style: bold },
-    ]
-    lines.push(Line { phrases: [runs] })
-  }
-
-  for at in 1..rows.size {
-    if tie_note(rows[at - 1], rows[at]) is some(note) { lines.push(notice.text(note)) }
-  }
-
-  lines
-}
-
-fn tie_note(above: Row, below: Row) -> Text? {
-  reason = match try points.tie_break(above, below) {
-    :heats_won => "heats won, {above.wins} to {below.wins}"
-    :latest_heat => "place in heat {above.points.size}, "
-      + "{places[above.latest_place]} to {places[below.latest_place]}"
-  }
-
-  "Tie: {name_of(above.entry)} above {name_of(below.entry)} on {reason}"
-}
-
-fn outcome(boat: Boat) -> Text {
-  match boat.status {
-    :finished(tick) => "{clock(tick)}  with {boat.drops_left.with_noun("drop", "drops")} left"
-    :stranded => "out of soap on lap {boat.lap()}"
-    :racing => "still on lap {boat.lap()}"
-  }
-}
-
-// What the player most needs to be told now, if anything.
-pub fn call(app: App) -> Text? {
-  if app.is_asking() { return none }
-  if app.phase is :countdown(left) { return "Ready... {left.ceil_div(race.ticks_per_second)}" }
-  if app.phase is not :racing { return none }
-
-  boat = app.heat.own_boat()
-  if app.heat.race.ticks < race.ticks_per_second { return "Go!" }
-  if boat.drops_left == 0 { return "No drops left. Glide!" }
-  if wrong_way(boat.hull) is some(warning) { return warning }
-
-  // This goes by the exact shade, so that it comes at the same soap on every terminal.
-  if Film(app.heat.race.surface).shade_at(boat.hull.position + boat.hull.forward() * 4.0) >= 10 {
-    return "Thick soap. Find cleaner water"
-  }
-
-  is_lap_new = boat.lap() > 1 and boat.progress % race.marks_per_lap < race.marks_per_lap / 8
-  if not is_lap_new { return none }
-  if boat.lap() == race.laps { "Last lap" } else { "Lap {boat.lap()}" }
-}
-
-// Tells a boat that faces back along the course which turn is the shorter.
-fn wrong_way(boat: Hull) -> Text? {
-  course = basin.course_direction(boat.position)
-  if boat.forward().dot(course) >= -0.3 { return none }
-
-  // Dead astern is left, whichever way the sine of the heading was rounded.
-  is_right_shorter = boat.rightward().dot(course) > 1e-9
-  if is_right_shorter { "Wrong way! Turn right: → or D" } else { "Wrong way! Turn left: ← or A" }
-}
-
-fn name_run(entry: Entry) -> Run {
-  // The player's boat is white, which wouldn't show on a light background.
-  color: tui.Color = if entry == player { :usual } else { picture.boat_color(entry) }
-  Run { text: name_of(entry).pad_end(4), style: Style { color, bold: true } }
-}
-
 // Puts a margin before the first phrase, and `gap` spaces before each of the others.
 fn spaced(phrases: [Phrase], gap: Size) -> List<Phrase> {
   List.filled_by(
@@ -230,13 +121,6 @@ fn line(phrases: [Phrase]) {
     frame.put_row(0, 0, runs)
   })
 }
-
-fn clock(ticks: Size) -> Text {
-  hundredths = ticks * 100 / race.ticks_per_second
-  "{hundredths / 6000}:{(hundredths / 100 % 60).zero_pad(2)}.{(hundredths % 100).zero_pad(2)}"
-}
-
-expect clock(0) == "0:00.00" and clock(1501) == "1:15.05"
 
 test "drops are to spare if they'd last at an even rate" {
   boat = Heat(1, :keen).own_boat()

@@ -11,6 +11,7 @@ import ./race
 import ./scoreboard
 import ./sketch
 import ./viewport { Viewport }
+import ./island
 
 pub table look_for(palette: ColorSupport) -> Look {
   :true_color                    => :full_color
@@ -73,7 +74,7 @@ pub fn show(edit app: App, is_terminal_behind: Bool) {
 fn put_signs(edit frame: Frame, app: App) {
   view = Viewport(frame.columns, frame.rows)
   style = Style { bold: true, reverse: true }
-  if scoreboard.call(app) is some(text) {
+  if island.call(app) is some(text) {
     column = (frame.columns - tui.display_width(text)) / 2 - 1
     frame.put(column, (frame.rows - 1) / 2, " {text} ", style)
   }

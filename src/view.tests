@@ -9,6 +9,7 @@ import ./heat
 import ./pilot { Pilot }
 import ./points { close_regatta, gold, moss, ruby, you }
 import ./water
+import ./island
 
 const left = "\x1b[D"
 const right = "\x1b[C"
@@ -208,7 +209,7 @@ test "a player who holds a key down is warned, and ends up out of soap" {
   while game.app.phase is not :results {
     game.app.obey(:drop(:right))
     game.app.tick()
-    calls.add(scoreboard.call(game.app) else "")
+    calls.add(island.call(game.app) else "")
   }
 
   expect calls.has("Wrong way! Turn left: ← or A") and calls.has("Wrong way! Turn right: → or D")
@@ -271,7 +272,7 @@ test "a player who dawdles is told each lap, and that the rivals came first" {
     }
 
     game.app.tick()
-    calls.add(scoreboard.call(game.app) else "")
+    calls.add(island.call(game.app) else "")
   }
 
   expect calls.has("Lap 2") and calls.has("Last lap")
