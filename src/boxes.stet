@@ -1,8 +1,9 @@
 // What each box says, and which one is open.
-import extra/tui { Run, Style }
+import extra/tui { Style }
 import ./app { App, Question, Format }
 import ./labels { bold }
 import ./notice { Line, Notice, blank, keys, text }
+import ./phrase { Phrase, words }
 import ./pilot { Level }
 import ./points
 import ./race
@@ -36,9 +37,9 @@ pub fn question(app: App, asked: Question) -> Notice {
 
 fn paused(app: App) -> Notice {
   offered = if app.regatta is none {
-    keys(["Space carry on", "R start again", "Q quit", "T title"])
+    offer(app, ["Space carry on", "R start again"])
   } else {
-    keys(["Space carry on", "Q quit", "T title"])
+    offer(app, ["Space carry on"])
   }
 
   Notice { heading: "Paused", lines: [offered] }
@@ -55,15 +56,16 @@ fn race_results(app: App) -> Notice {
 fn heat_results(app: App, regatta: Regatta) -> Notice {
   heading = "Heat {regatta.heat_number()}: {results.verdict(app.heat)}"
   times = results.times(app.heat) + [blank()]
-  if not app.heat.race.is_over() {
-    return Notice { heading, lines: times + [keys(["Enter skip the wait", "Q quit", "T title"])] }
+  stage = regatta.stage(app.heat.race)
+  if stage is :heat_under_way {
+    return Notice { heading, lines: times + [offer(app, ["Enter skip the wait"])] }
   }
 
   rows = points.table_of(regatta.ended_heats(app.heat.race))
   lines = times + results.points_table(rows) + [blank()]
-  if not regatta.is_over(app.heat.race) {
+  if stage is :between_heats {
     next = "Enter start heat {regatta.heat_number() + 1}"
-    return Notice { heading, lines: lines + [keys([next, "Q quit", "T title"])] }
+    return Notice { heading, lines: lines + [offer(app, [next])] }
   }
 
   Notice {
@@ -95,19 +97,20 @@ fn title(app: App) -> Notice {
 fn next_race(app: App) -> List<Line> {
   levels = Level.all.map(level => option("{Int(level) + 1} {level.name}", level == app.level))
   formats = Format.all.map(format => option(format.title, format == app.format))
-  offered = if app.phase is :title {
-    keys(["Enter race", "Q quit"])
-  } else {
-    keys(["Enter race", "Q quit", "T title"])
-  }
-
-  [choice("Rivals:", levels), choice("M switches:", formats), offered]
+  [choice("Rivals:", levels), choice("M switches:", formats), offer(app, ["Enter race"])]
 }
 
-fn choice(label: Str, options: [Run]) -> Line {
-  Line { phrases: [[Run { text: label }]] + options.map(run => [run]), gap: 2 }
+// A box's own keys, and then the ways out, which every box has.
+fn offer(app: App, own: [Str]) -> Line {
+  var offered = own + ["Q quit"]
+  if app.phase is not :title { offered.push("T title") }
+  keys(offered)
 }
 
-fn option(name: Str, is_chosen: Bool) -> Run {
-  Run { text: if is_chosen { "[{name}]" } else { " {name} " }, style: Style { reverse: is_chosen } }
+fn choice(label: Str, options: [Phrase]) -> Line {
+  Line { phrases: [words(label)] + options, gap: 2 }
+}
+
+fn option(name: Str, is_chosen: Bool) -> Phrase {
+  words(if is_chosen { "[{name}]" } else { " {name} " }, Style { reverse: is_chosen })
 }

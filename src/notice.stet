@@ -1,6 +1,7 @@
 // A box of words over the basin. It wraps them to the screen, and pages through what doesn't fit.
 import extra/term_ui as ui
 import extra/tui { Run, Style }
+import ./phrase { Phrase, after_gap, words }
 
 const full_width = 64
 
@@ -14,18 +15,14 @@ const more_above = "Page Up goes back"
 pub data Notice { heading: Text, lines: List<Line> }
 
 // Phrases with `gap` spaces between them. One is split only if it's too long for a row of its own.
-pub data Line { phrases: List<List<Run>>, gap: Size = 0 }
+pub data Line { phrases: List<Phrase>, gap: Size = 0 }
 
-pub fn text(words: Str, style: Style = Style {}) -> Line {
-  Line { phrases: [[Run { text: words, style }]] }
-}
+pub fn text(said: Str, style: Style = Style {}) -> Line { Line { phrases: [words(said, style)] } }
 
 pub fn blank() -> Line { text("") }
 
-// Each phrase is a key and what it does.
-pub fn keys(phrases: [Str]) -> Line {
-  Line { phrases: phrases.map(phrase => [Run { text: phrase }]), gap: 4 }
-}
+// Each of these is a key and what it does.
+pub fn keys(offered: [Str]) -> Line { Line { phrases: offered.map(key => words(key)), gap: 4 } }
 
 fn Line.rows(self, columns: Size) -> List<List<Run>> {
   var rows = List<List<Run>>(), row = List<Run>()
@@ -33,7 +30,7 @@ fn Line.rows(self, columns: Size) -> List<List<Run>> {
     if row.is_empty() {
       row = phrase
     } else if tui.row_width(row) + @gap + tui.row_width(phrase) <= columns {
-      row += [Run { text: " ".repeat(@gap) }] + phrase
+      row += after_gap(@gap, phrase)
     } else {
       rows.push(replace(edit row, phrase))
     }

@@ -3,6 +3,7 @@ import extra/tui { Run }
 import ./heat { Heat, name_of, player }
 import ./labels { bold, clock, muted, name_run, own_place, places }
 import ./notice { Line }
+import ./phrase { Phrase }
 import ./points { Row }
 import ./race { Boat, Entry }
 import ./regatta { heat_count }
@@ -11,12 +12,12 @@ import ./regatta { heat_count }
 pub fn times(heat: Heat) -> List<Line> {
   var lines = List<Line>()
   for place, entry in heat.race.standings() {
-    runs: List<Run> = [
+    boat: Phrase = [
       Run { text: if heat.race.has_place(entry) { "{places[place]}  " } else { "     " } },
       name_run(entry),
       Run { text: "  {outcome(heat.race.boats[entry])}" },
     ]
-    lines.push(Line { phrases: [runs] })
+    lines.push(Line { phrases: [boat] })
   }
 
   lines
@@ -37,13 +38,13 @@ pub fn points_table(rows: [Row]) -> List<Line> {
   var lines: List<Line> = [notice.text("     Heat{numbers}  Total", muted)]
   for place, row in rows {
     cells = row.points.map(won => "  {won}").join("") + "  -".repeat(heat_count - row.points.size)
-    runs: List<Run> = [
+    boat: Phrase = [
       Run { text: "{places[place]}  " },
       name_run(row.entry),
       Run { text: cells },
       Run { text: "{row.total}".pad_start(7), style: bold },
     ]
-    lines.push(Line { phrases: [runs] })
+    lines.push(Line { phrases: [boat] })
   }
 
   for at in 1..rows.size {

@@ -2,19 +2,21 @@
 import extra/term_ui as ui
 import extra/tui { Run, Style }
 import ./app { App }
-import ./film { Look }
+import ./film { Look, Shade }
 import ./heat { Heat }
 import ./labels { bold, clock, muted, name_run, own_place, places }
+import ./phrase { Phrase, after_gap, words }
 import ./picture
 import ./race { Boat }
 import ./regatta { heat_count }
 import ./sketch
 
+// The spaces at the start of a line, and between the parts of one phrase.
+const margin = 1
+const word_gap = 1
+
 const widest_gauge = 20
 const narrowest_gauge = 5
-
-// Words and numbers that are shown together or not at all.
-type Phrase = List<Run>
 
 // Which heat it is, if any, and the player's lap, place, time and drops.
 pub fn top_line(app: App, columns: Size) {
@@ -22,17 +24,14 @@ pub fn top_line(app: App, columns: Size) {
   ticks = if boat.status is :finished(tick) { tick } else { app.heat.race.ticks }
   var which_heat = List<Phrase>()
   if app.regatta is some(regatta) {
-    which_heat.push([Run { text: "Heat {regatta.heat_number()}/{heat_count}", style: bold }])
+    which_heat.push(words("Heat {regatta.heat_number()}/{heat_count}", bold))
   }
 
   standing: List<Phrase> = [
-    [Run { text: "Lap {boat.lap()}/{race.laps}", style: bold }],
-    [Run { text: own_place(app.heat), style: bold }],
+    words("Lap {boat.lap()}/{race.laps}", bold),
+    words(own_place(app.heat), bold),
   ]
-  time_and_drops: List<Phrase> = [
-    [Run { text: clock(ticks) }],
-    [Run { text: "Drops {boat.drops_left}" }],
-  ]
+  time_and_drops: List<Phrase> = [words(clock(ticks)), words("Drops {boat.drops_left}")]
 
   // On a narrow screen the gaps close up, so that the heat doesn't push the drops out of sight. If
   // that isn't enough, the lap and the place make way.
@@ -46,16 +45,16 @@ pub fn top_line(app: App, columns: Size) {
 fn outlook(boat: Boat, room: Int) -> Phrase {
   spare = spare_drops(boat)
   style = Style { color: if spare < 0 { :red } else { :cyan } }
-  words = if spare < 0 { " {-spare} short" } else { " {spare} to spare" }
-  left = room - 1 - words.size
-  cells = if left < narrowest_gauge { 0 } else { min(left, widest_gauge) }
-  filled = (boat.drops_left * cells).ceil_div(race.drops_per_boat)
-  [
-    Run { text: " " },
-    Run { text: "█".repeat(filled), style },
-    Run { text: "░".repeat(cells - filled), style: muted },
-    Run { text: words, style },
-  ]
+  verdict = words(if spare < 0 { "{-spare} short" } else { "{spare} to spare" }, style)
+  bar = gauge(boat.drops_left, room: room - 2 * word_gap - tui.row_width(verdict), style: style)
+  after_gap(word_gap, bar) + after_gap(word_gap, verdict, style)
+}
+
+// However few cells it has, it stands for all of a boat's drops.
+fn gauge(drops_left: Size, room: Int, style: Style) -> Phrase {
+  cells = if room < narrowest_gauge { 0 } else { min(room, widest_gauge) }
+  filled = (drops_left * cells).ceil_div(race.drops_per_boat)
+  [Run { text: "█".repeat(filled), style }, Run { text: "░".repeat(cells - filled), style: muted }]
 }
 
 // How many more drops a boat has than if it had spent them evenly along the course.
@@ -82,29 +81,25 @@ pub fn order_line(heat: Heat, columns: Size) {
 
 // The keys, and what the shades of the film mean.
 pub fn key_line(look: Look) {
-  var film_key: List<Run> = [Run { text: "     clean ", style: muted }]
-  for shade in 0..=film.thickest {
-    film_key.push(
-      if look is :plain {
-        Run { text: sketch.film_mark(shade) }
-      } else {
-        Run { text: " ", style: Style { background: picture.film_color(shade, look) } }
-      }
-    )
-  }
-
-  film_key.push(Run { text: " soapy", style: muted })
-  keys: List<Phrase> =
-    ["← → or A D drop", "Space pause", "Q quit"].map(text => [Run { text, style: muted }])
-  line(spaced(keys, 3) + [film_key])
+  keys = ["← → or A D drop", "Space pause", "Q quit"].map(key => words(key, muted))
+  line(spaced(keys, 3) + [after_gap(5, film_key(look), muted)])
 }
 
-// Puts a margin before the first phrase, and `gap` spaces before each of the others.
+fn film_key(look: Look) -> Phrase {
+  shades = List.filled_by(film.thickest + 1, shade => swatch(shade, look))
+  words("clean", muted)
+    + after_gap(word_gap, shades, muted)
+    + after_gap(word_gap, words("soapy", muted), muted)
+}
+
+fn swatch(shade: Shade, look: Look) -> Run {
+  if look is :plain { return Run { text: sketch.film_mark(shade) } }
+  Run { text: " ", style: Style { background: picture.film_color(shade, look) } }
+}
+
+// Puts the margin before the first phrase, and `gap` spaces before each of the others.
 fn spaced(phrases: [Phrase], gap: Size) -> List<Phrase> {
-  List.filled_by(
-    phrases.size,
-    at => [Run { text: " ".repeat(if at == 0 { 1 } else { gap }) }] + phrases[at],
-  )
+  List.filled_by(phrases.size, at => after_gap(if at == 0 { margin } else { gap }, phrases[at]))
 }
 
 fn width_of(phrases: [Phrase]) -> Int { phrases.sum(phrase => tui.row_width(phrase)) }
