@@ -1,4 +1,5 @@
-// How a rival steers. It's given the visible film and the boats, and never the water itself.
+// Where a rival steers, and when it drops. It's given the visible film and the boats, and never the
+// water itself.
 import math { pi }
 import random
 import ./basin { Point }
@@ -22,30 +23,6 @@ pub table Level | thrift: F64 {
   ruthless      | 1.25
 }
 
-// The chance that a pilot looks at the water in any one tick.
-const alertness = 0.4
-
-// Below this speed, waiting any longer for the next drop gains almost no distance.
-const stall_speed = 0.05
-
-// With its bow this many radians off its route, a pilot waits only half as long for the next drop.
-const off_course = 0.6
-
-// However thrifty it is, a pilot waits only this many ticks after a drop when it's turned round,
-// when it's blocked, and at the very most. Any more haste, and ruthless rivals often run out.
-const turned_wait = race.ticks_per_second / 2
-const blocked_wait = race.ticks_per_second
-const longest_wait = 9 * race.ticks_per_second / 2
-
-// A boat blocks the way if it's against the bow and slower than this.
-const blocking_speed = 0.1
-
-// How far to the side of such a boat a pilot steers.
-const berth = 3.0
-
-// A boat this many marks behind is close enough to foul.
-const foul_range = race.marks_per_lap / 4
-
 pub type Pilot { temper: Temper, level: Level, rng: random.Rng, progress_at_drop: Int? = none }
 
 pub fn Pilot.new(temper: Temper, level: Level, rng: random.Rng) -> Pilot {
@@ -66,31 +43,47 @@ pub fn Pilot.decide(edit self, seen: Film, boats: [Boat; race.boat_count], entry
   }
 
   boat = boats[entry]
-  if not boat.can_release() { return none }
-  if not @rng.chance(alertness) and boat.since_drop < longest_wait { return none }
+  if not boat.can_release() or not @is_alert(boat) { return none }
+  steering = @steer(seen, boats, boat)
+  if not @is_drop_due(boat, steering) { return none }
+  @progress_at_drop = boat.progress
+  if steering.turn < 0.0 { :left } else { :right }
+}
 
+// ---- Where to steer
+
+// `turn` is in radians to the right. If a boat blocks the way, it's the turn to go round that.
+data Steering { turn: F64, is_blocked: Bool }
+
+// A boat blocks the way if it touches this one, lies ahead of it, and is slower than this.
+const blocking_speed = 0.1
+
+// A shove leaves two hulls' middles just one beam apart, so this slack lets them count as touching
+// still, while they drift a little between shoves.
+const touching_distance = 2.0 * hull.half_beam + 0.3
+
+// Ahead is within about 45 degrees of the bow, which has this cosine. A boat that's farther to the
+// side is slid past.
+const ahead_cosine = 0.7
+
+// How far to the side of a blocking boat a pilot steers.
+const berth = 3.0
+
+// A boat this many marks behind is close enough to foul.
+const foul_range = race.marks_per_lap / 4
+
+fn Pilot.steer(self, seen: Film, boats: [Boat], boat: Boat) -> Steering {
   blocker = boats.first_where(other => is_blocking(other.hull, boat.hull))
   target = blocker.map(other => way_round(other.hull))
     else route.aim(seen, boat.hull.position, @wishes(boats, boat))
-  error = bearing(boat.hull, target)
-  patience = if error.abs() > off_course { 0.5 } else { 1.0 }
-  wait = wait_limit(is_turned: error.abs() > pi / 2.0, is_blocked: blocker is not none)
-  if boat.since_drop < wait and not @is_due(boat, patience) { return none }
-  @progress_at_drop = boat.progress
-  if error < 0.0 { :left } else { :right }
-}
-
-table wait_limit(is_turned: Bool, is_blocked: Bool) -> Int {
-  true  | _     => turned_wait
-  false | true  => blocked_wait
-  false | false => longest_wait
+  Steering { turn: bearing(boat.hull, target), is_blocked: blocker is not none }
 }
 
 // A hull never blocks itself, since it isn't ahead of itself.
 fn is_blocking(other: Hull, boat: Hull) -> Bool {
   apart = other.position - boat.position
-  is_touching = apart.length() < 2.0 * hull.half_beam + 0.3
-  is_ahead = apart.dot(boat.forward()) > 0.7 * apart.length()
+  is_touching = apart.length() < touching_distance
+  is_ahead = apart.dot(boat.forward()) > ahead_cosine * apart.length()
   is_touching and is_ahead and other.velocity.length() < blocking_speed
 }
 
@@ -114,16 +107,61 @@ fn is_chasing(chaser: Boat, leader: Boat) -> Bool {
   chaser.status is :racing and 0 < leader.progress - chaser.progress < foul_range
 }
 
-// Whether the boat has had all that it can expect from its last drop, if the rest are to last.
-fn Pilot.is_due(self, boat: Boat, patience: F64) -> Bool {
-  last = @progress_at_drop else return true
-  share = F64(race.finish_mark - boat.progress) / F64(boat.drops_left) * @level.thrift
-  F64(boat.progress - last) >= share * patience or boat.hull.velocity.length() < stall_speed
-}
-
 // How far to the right the hull has still to turn to face `target`, once its spin has died away.
 fn bearing(boat: Hull, target: Point) -> F64 {
   facing = boat.settled_forward()
   toward = target - boat.position
   facing.cross(toward).atan2(facing.dot(toward))
+}
+
+// ---- When to drop
+
+// The chance that a pilot looks at the water in any one tick.
+const alertness = 0.4
+
+// A racing rival may never go more than five seconds without using a drop. No pilot waits longer
+// than this, which is how Heat proves that rule, with half a second to spare.
+const idle_limit = 5 * race.ticks_per_second
+const longest_wait = idle_limit - race.ticks_per_second / 2
+
+// Below this speed, waiting any longer for the next drop gains almost no distance.
+const stall_speed = 0.05
+
+// A bow that's more than this many radians from its route is off course, or turned round.
+const off_course_turn = 0.6
+const turned_round_turn = pi / 2.0
+
+// The next drop is due once the boat has gone this share of the distance that each has to last, or
+// has waited this many ticks. Any more haste, and ruthless rivals often run out.
+table Patience       | share: F64 | ticks: Int {
+  on_course          | 1.0        | longest_wait
+  off_course         | 0.5        | longest_wait
+  blocked            | 1.0        | race.ticks_per_second
+  blocked_off_course | 0.5        | race.ticks_per_second
+  turned_round       | 0.5        | race.ticks_per_second / 2
+}
+
+fn patience_for(steering: Steering) -> Patience {
+  if steering.turn.abs() > turned_round_turn { return :turned_round }
+  is_off_course = steering.turn.abs() > off_course_turn
+  if steering.is_blocked {
+    return if is_off_course { :blocked_off_course } else { :blocked }
+  }
+
+  if is_off_course { :off_course } else { :on_course }
+}
+
+// A pilot looks only now and then, unless its longest wait is up. The chance is drawn either way,
+// since a seed's race depends on every draw.
+fn Pilot.is_alert(edit self, boat: Boat) -> Bool {
+  @rng.chance(alertness) or boat.since_drop >= longest_wait
+}
+
+fn Pilot.is_drop_due(self, boat: Boat, steering: Steering) -> Bool {
+  last = @progress_at_drop else return true
+  patience = patience_for(steering)
+  marks_per_drop = F64(race.finish_mark - boat.progress) / F64(boat.drops_left) * @level.thrift
+  F64(boat.progress - last) >= marks_per_drop * patience.share
+    or boat.since_drop >= patience.ticks
+    or boat.hull.velocity.length() < stall_speed
 }
