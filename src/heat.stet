@@ -1,4 +1,5 @@
 // One race between the player and three rivals.
+import arrays
 import random
 import ./film { Film, Look }
 import ./hull { Side }
@@ -7,7 +8,13 @@ import ./race { Boat, Entry, Race }
 
 pub const player: Entry = 0
 
-const rivals: [(Entry, Temper); 3] = [(1, :hugger), (2, :purist), (3, :spoiler)]
+// The rivals' boats are the entries after the player's. Their tempers and pilots are in that order.
+const rival_count = race.boat_count - 1
+const tempers: [Temper; rival_count] = [:hugger, :purist, :spoiler]
+
+type Rival = Int where 0 <= it < rival_count
+
+fn entry_of(rival: Rival) -> Entry { rival + 1 }
 
 pub table name_of(entry: Entry) -> Str {
   0 => "You"
@@ -19,14 +26,12 @@ pub table name_of(entry: Entry) -> Str {
 pub type Heat {
   pub readonly race: Race,
   pub readonly look: Look,
-  pilots: List<(Entry, Pilot)>,
+  pilots: [Pilot; rival_count],
   // A key that found the dropper full. It falls in the next tick, whatever is pressed after it.
   falling: Side? = none,
   // The last key that found the dropper busy. It waits its turn, so that quick taps aren't lost.
   kept: Side? = none,
 }
-  // Each rival's boat has one pilot, and the player's has none.
-  claim @pilots.size == 3 and every at in 0..3 { @pilots[at].0 == at + 1 }
   // A racing rival that has drops never goes more than five seconds without using one.
   claim every entry in 1..race.boat_count {
     has_dropped_within(@race.boats[entry], 5 * race.ticks_per_second)
@@ -45,17 +50,17 @@ pub fn Heat.new(seed: Int, level: Level, look: Look = :full_color) -> Heat {
 
   var lanes: [Entry; race.boat_count] = [0, 1, 2, 3], rng = random.new(seed)
   rng.shuffle(edit lanes)
-  pilots =
-    rivals.map(((entry, temper)) => (entry, Pilot(temper, level, random.stream(seed, entry))))
+  pilots: [Pilot; rival_count] =
+    arrays.filled_by(rival => Pilot(tempers[rival], level, random.stream(seed, entry_of(rival))))
   Heat { race: Race(lanes), look, pilots }
 }
 
 // The heat that follows this one in a regatta, against the same rivals and on the same water.
 pub fn Heat.next(self) -> Heat {
   claim identical(result.race, @race.next())
-  claim every at in 0..3 { identical(result.pilots[at].1, @pilots[at].1.restarted()) }
+  claim every at in 0..3 { identical(result.pilots[at], @pilots[at].restarted()) }
 
-  pilots = @pilots.map(((entry, rival)) => (entry, rival.restarted()))
+  pilots = arrays.map(@pilots, rival => rival.restarted())
   Heat { race: @race.next(), look: @look, pilots }
 }
 
@@ -72,8 +77,11 @@ pub fn Heat.ask_for_drop(edit self, side: Side) {
 }
 
 pub fn Heat.tick(edit self) {
-  // Every rival is asked, and is shown the film and the boats that were on the screen.
+  // Each rival's boat has one pilot, and the player's has none.
   claim Pilot.decide.calls.size == 3
+  claim before Pilot.decide(_, _, _, entry) { entry == Pilot.decide.calls.size + 1 }
+
+  // Each is shown the film and the boats that were on the screen.
   claim before Pilot.decide(_, seen, boats, _) {
     seen == Film((old self).race.surface).shown_in((old self).look)
       and identical(boats, (old self).race.boats)
@@ -92,17 +100,18 @@ pub fn Heat.tick(edit self) {
 
   // Every pilot decides before any drop falls, so none sees another's move early.
   (seen, boats) = (@film(), @race.boats)
-  for asked, edit rival in @pilots {
+  for rival, edit pilot in @pilots {
     // A rival that has been asked can wait another tick, and the rest are as they were.
-    invariant every entry in 1..race.boat_count {
-      if entry <= asked {
-        has_dropped_within(@race.boats[entry], 5 * race.ticks_per_second - 1)
+    invariant every other in 1..race.boat_count {
+      if other <= rival {
+        has_dropped_within(@race.boats[other], 5 * race.ticks_per_second - 1)
       } else {
-        identical(@race.boats[entry], boats[entry])
+        identical(@race.boats[other], boats[other])
       }
     }
 
-    if rival.1.decide(seen, boats, rival.0) is some(side) { @race.release(rival.0, side) }
+    entry = entry_of(rival)
+    if pilot.decide(seen, boats, entry) is some(side) { @race.release(entry, side) }
   }
 
   if @own_boat().can_release() and (@falling.take() else @kept.take()) is some(side) {

@@ -230,8 +230,8 @@ fn raced_by_hand(take heat: Heat, ticks: Int, is_blind: Bool) -> [Boat; race.boa
   for _ in 0..ticks {
     seen = Film(if is_blind { Water.new() } else { heat.race.surface }).shown_in(heat.look)
     boats = heat.race.boats
-    for edit rival in heat.pilots {
-      if rival.1.decide(seen, boats, rival.0) is some(side) { heat.race.release(rival.0, side) }
+    for at, edit rival in heat.pilots {
+      if rival.decide(seen, boats, at + 1) is some(side) { heat.race.release(at + 1, side) }
     }
 
     heat.race.tick()
@@ -354,7 +354,8 @@ fn next_drop(take rival: Pilot, seen: Film, boats: [Boat; race.boat_count], entr
 fn choices(heat: Heat) -> List<Side> {
   var sides = List<Side>(), boats = copy heat.race.boats
   seen = heat.film()
-  for (entry, rival) in heat.pilots {
+  for entry in 1..race.boat_count {
+    rival = heat.pilots[entry - 1]
     for at in 0..400 {
       position = vec2(24.0 + 2.0 * F64(at % 5), 27.0 + F64(at / 5 % 8))
       boats[entry].hull = Hull { position, heading: F64(at / 40 - 5) / 10.0 }
