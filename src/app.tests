@@ -20,11 +20,12 @@ pub fn squander(edit app: App) {
   }
 }
 
-pub fn stranded() -> App {
-  var app = racing()
+fn squandered(take app: App) -> App {
   squander(edit app)
   app
 }
+
+pub fn stranded() -> App { squandered(racing()) }
 
 test "nobody can start before the countdown ends" {
   var app = App(1)
@@ -106,13 +107,45 @@ pub fn after_heats(heats: [race.Race], look: Look = :full_color) -> App {
   App { ..new_regatta(look), heat: latest, regatta: record, phase: :results }
 }
 
-// An unfinished regatta at each kind of pause or results, for a `moment` from 0 to 4.
-pub fn held_regatta(moment: Int) -> App {
-  var app = if moment == 0 { new_regatta() } else { after_heats(points.close_regatta()[..3]) }
-  if moment >= 2 { app.obey(:confirm) }
-  if moment == 3 { wait(edit app, 4) }
-  if moment == 4 { squander(edit app) }
-  if app.phase is not :results { app.obey(:pause) }
+// A moment of each kind in a regatta. It's held if a pause or a box of results is up.
+pub table RegattaMoment  | is_held: Bool {
+  first_countdown        | false
+  first_countdown_paused | true
+  first_heat_racing      | false
+  out_of_first_heat      | true
+  table_after_first_heat | true
+  table_after_third_heat | true
+  last_countdown_paused  | true
+  last_heat_paused       | true
+  out_of_last_heat       | true
+  final_table            | true
+}
+
+pub fn unfinished_moments() -> List<RegattaMoment> {
+  RegattaMoment.all.filter(moment => moment is not :final_table)
+}
+
+// The rivals are still racing at the moments when the player is out.
+pub fn regatta_at(moment: RegattaMoment) -> App {
+  match moment {
+    :first_countdown => new_regatta()
+    :first_countdown_paused => obeyed(new_regatta(), :pause)
+    :first_heat_racing => after_go(new_regatta())
+    :out_of_first_heat => squandered(new_regatta())
+    :table_after_first_heat => after_heats(points.close_regatta()[..1])
+    :table_after_third_heat => after_heats(points.close_regatta()[..3])
+    :last_countdown_paused => obeyed(last_countdown(), :pause)
+    :last_heat_paused => obeyed(after_go(last_countdown()), :pause)
+    :out_of_last_heat => squandered(last_countdown())
+    :final_table => after_heats(points.close_regatta())
+  }
+}
+
+fn last_countdown() -> App { obeyed(regatta_at(:table_after_third_heat), :confirm) }
+
+// A second into the race that's counting down.
+fn after_go(take app: App) -> App {
+  wait(edit app, 4)
   app
 }
 
@@ -152,15 +185,8 @@ test "through a regatta, skipping and lingering change nothing, and no soap is l
 }
 
 test "until its final table, a regatta can't be restarted or changed" {
-  var app = new_regatta()
-  match each(0..5) {
-    0 => {}
-    1 => wait(edit app, 4)
-    2 => app.obey(:pause)
-    3 => squander(edit app)
-    else => app = after_heats(points.close_regatta()[..3])
-  }
-
+  set_time_limit(120s)
+  var app = regatta_at(each(unfinished_moments()))
   before = copy app
   for command in [Command.restart, :switch_format, :choose(:gentle)] { app.obey(command) }
   expect app.level == :ruthless and app.format == :regatta and app.phase == before.phase
@@ -168,7 +194,7 @@ test "until its final table, a regatta can't be restarted or changed" {
 }
 
 test "the final table leads to what's chosen there, with a new draw and on clean water" {
-  var app = after_heats(points.close_regatta())
+  var app = regatta_at(:final_table)
   is_switched = each(false, true)
   if is_switched { app.obey(:switch_format) }
   app.obey(:choose(:keen))

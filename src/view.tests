@@ -1,13 +1,16 @@
 // A Session runs the view with no terminal.
 import random
 import vectors { vec2 }
-import ./app { after_heats, held_regatta, new_regatta, races_like, squander, stranded }
+import ./app {
+  RegattaMoment, after_heats, new_regatta, races_like, regatta_at, squander, stranded,
+  unfinished_moments,
+}
 import ./basin
 import ./current
 import ./film { Film }
 import ./heat
 import ./pilot { Pilot }
-import ./points { close_regatta, gold, moss, ruby, you }
+import ./points { gold, moss, ruby, you }
 import ./water
 import ./island
 
@@ -461,7 +464,7 @@ test "a heat is scored once it has ended, and the next starts on its water" {
 }
 
 test "the final table names the winner and the tie-break, and Enter and Y start afresh" {
-  var game = game_of(after_heats(close_regatta()))
+  var game = game_of(regatta_at(:final_table))
   expect game.screen().contains("You win the regatta!") and game.screen().contains("Heat 4/4")
   expect game.box_lines()[7..12] == [
     "1st  You   5  0  5  2     12",
@@ -497,7 +500,7 @@ test "the tallest table fits 80 by 24 in any look, and can all be read at 40 by 
 }
 
 test "in a regatta's pause, R isn't offered and does nothing, and Q asks" {
-  var game = game_of(after_heats(close_regatta()[..1]))
+  var game = game_of(regatta_at(:table_after_first_heat))
   _ = game.play("\r", 70)
   paused = game.play(" ")
   expect paused.contains("Heat 2/4")
@@ -508,17 +511,7 @@ test "in a regatta's pause, R isn't offered and does nothing, and Q asks" {
 
 test "all through a regatta, Q stops the clock and asks, and a no goes back to the same page" {
   set_time_limit(120s)
-  var app = new_regatta()
-  match each(0..6) {
-    0 => {}
-    1 => for _ in 0..70 { app.tick() }
-    2 => app.obey(:pause)
-    3 => squander(edit app)
-    4 => app = after_heats(close_regatta()[..1])
-    else => app = after_heats(close_regatta())
-  }
-
-  var game = game_of(app, (40, 12)), before = game.play(page_down)
+  var game = game_of(regatta_at(each(RegattaMoment.all)), (40, 12)), before = game.play(page_down)
   for no in ["n", "N", " ", "p", "P", "\x1b", "\r"] {
     asking = game.play("qQrm1ad" + page_up, 3)
     expect asking.contains("Quit this regatta?") and asking.count("╭") == 1
@@ -587,7 +580,7 @@ test "T leaves the results while the rivals race on, and keeps what was chosen t
 }
 
 test "T leaves the final table at once, and none of its points reach the next regatta" {
-  var game = game_of(after_heats(close_regatta()))
+  var game = game_of(regatta_at(:final_table))
   expect game.screen().contains("T title")
   title = game.play("t")
   expect title.contains("[regatta]") and not title.contains("Heat")
@@ -616,9 +609,14 @@ test "T goes to the title's first page, and the next race is still in plain char
   expect game.play("\r", 70) == fresh.play("\r", 70) and not game.screen().contains("▀")
 }
 
+// An unfinished regatta at each of its pauses and results.
+fn held_regatta() -> App {
+  regatta_at(each(unfinished_moments().filter(moment => moment.is_held)))
+}
+
 test "in an unfinished regatta, T stops the clock and asks, and a no goes back to the same page" {
   set_time_limit(120s)
-  var game = game_of(held_regatta(each(0..=4)), (40, 12)), before = game.play(page_down)
+  var game = game_of(held_regatta(), (40, 12)), before = game.play(page_down)
   for no in ["n", "N", " ", "p", "P", "\x1b", "\r"] {
     asking = game.play("tTqrm1ad" + page_up, 3)
     expect asking.contains("Quit this regatta?") and asking.contains("Y quit to the title")
@@ -629,7 +627,7 @@ test "in an unfinished regatta, T stops the clock and asks, and a no goes back t
 
 test "T and then Y leaves an unfinished regatta for the title, and nothing of it comes along" {
   set_time_limit(120s)
-  var game = game_of(held_regatta(each(0..=4)))
+  var game = game_of(held_regatta())
   expect game.screen().contains("T title") and not game.screen().contains("Page")
   _ = game.play(each("ty", "TY"))
   expect game.looks_just_opened(4, "3m") and not game.session.has_quit()
@@ -639,14 +637,15 @@ test "T and then Y leaves an unfinished regatta for the title, and nothing of it
 }
 
 test "T doesn't change the question that Q asked, so Y still quits" {
-  var game = game_of(held_regatta(each(0, 1))), asking = game.play("q")
+  var game = game_of(regatta_at(each(:first_countdown_paused, :table_after_third_heat)))
+  var asking = game.play("q")
   expect game.play("t") == asking and not asking.contains("title")
   _ = game.play("y")
   expect game.session.has_quit()
 }
 
 test "T does nothing in a regatta's countdown or its racing" {
-  var game = game_of(new_regatta()), before = game.play("", each(0, 70))
+  var game = game_of(regatta_at(each(:first_countdown, :first_heat_racing))), before = game.screen()
   expect game.play("ty") == before and game.app.is_running()
 }
 
@@ -676,7 +675,7 @@ test "one Enter too many after the last heat asks, and only Y then leaves the fi
 }
 
 test "at the final table, Enter asks, and a no goes back to the same page" {
-  var game = game_of(after_heats(close_regatta()), (40, 12)), before = game.play(page_down)
+  var game = game_of(regatta_at(:final_table), (40, 12)), before = game.play(page_down)
   for no in ["n", "N", " ", "p", "P", "\x1b", "\r"] {
     asking = game.play("\rtTqrm1ad" + page_up, 3)
     expect asking.contains("Leave this table?") and asking.count("╭") == 1
