@@ -19,7 +19,7 @@ const right = "\x1b[C"
 const page_up = "\x1b[5~"
 const page_down = "\x1b[6~"
 
-type Game { app: App, session: ui.Session }
+type Game { app: App, session: ui.Session, is_terminal_behind: Bool = false }
 
 fn game_of(take app: App, size: (Int, Int) = (80, 24)) -> Game {
   Game { app, session: ui.Session.new(size) }
@@ -27,7 +27,7 @@ fn game_of(take app: App, size: (Int, Int) = (80, 24)) -> Game {
 
 fn Game.frame(edit self) -> Frame {
   @session.render((edit provider) => with ui.View = edit provider {
-    show(edit @app, is_terminal_behind: false)
+    show(edit @app, @is_terminal_behind)
   })
 }
 
@@ -131,7 +131,7 @@ test "a pause holds the countdown, which then carries on from where it was" {
   expect game.play("", 1).contains("Go!")
 }
 
-test "on a slow terminal, the race slows down and skips nothing" {
+test "however late the timer is, the race moves on by one tick" {
   var game = game_of(App(1))
   _ = game.play("\r", 60)
   for _ in 0..4 {
@@ -140,6 +140,27 @@ test "on a slow terminal, the race slows down and skips nothing" {
   }
 
   expect game.app.heat.race.ticks == 4 and game.screen().contains("0:00.20")
+}
+
+test "while the terminal is behind, the race waits, and it doesn't catch up afterward" {
+  (ticks, shown, next) = each((39, "Ready... 2", "Ready... 1"), (80, "0:01.00", "0:01.05"))
+  var game = game_of(App(1)), before = game.play("\r", ticks)
+  expect before.contains(shown)
+
+  game.is_terminal_behind = true
+  expect game.play("", 40) == before
+
+  game.is_terminal_behind = false
+  expect game.screen() == before and game.play("", 1).contains(next)
+}
+
+test "while the terminal is behind, a pause or Q takes effect from the last frame" {
+  (key, heading) = each((" ", "Paused"), ("q", "Quit this race?"))
+  var game = game_of(App(1))
+  _ = game.play("\r", 80)
+  game.is_terminal_behind = true
+  _ = game.play("", 20)
+  expect game.play(key).contains(heading) and game.screen().contains("0:01.00")
 }
 
 test "Q quits at once at the title and in a pause" {
@@ -154,6 +175,20 @@ test "Q quits at once at the results, where Y and N do nothing" {
   expect game.play("yYnN") == before and not game.session.has_quit()
   _ = game.play("q")
   expect game.session.has_quit()
+}
+
+const ways_to_say_no: List<Text> = ["n", "N", " ", "p", "P", "\x1b", "\r"]
+
+// From a box's second page, asks a question by the first of `keys`, and tries each way to say no.
+// The other keys, and Page Up, are pressed while it's up.
+fn Game.expect_every_no_to_go_back(edit self, keys: Str, question: [Str]) {
+  before = @play(page_down)
+  for no in ways_to_say_no {
+    asking = @play(keys + page_up, 3)
+    expect question.all(shown => asking.contains(shown)) and asking.count("╭") == 1
+    expect @session.next_timeout() is none
+    expect @play(no) == before and not @session.has_quit()
+  }
 }
 
 test "in mid-race, Q stops the clock and asks, whatever else is pressed" {
@@ -171,7 +206,7 @@ test "each way of saying no carries the countdown on from where it was" {
   var game = game_of(App(3))
   expect game.play("\r", 30).contains("Ready... 2")
   expect game.play("q", 100).contains("Quit this race?")
-  expect game.play(each("n", "N", " ", "p", "P", "\x1b", "\r")).contains("Ready... 2")
+  expect game.play(each(ways_to_say_no)).contains("Ready... 2")
   expect game.play("", 29).contains("Ready... 1") and game.play("", 1).contains("Go!")
   expect not game.session.has_quit()
 }
@@ -511,14 +546,8 @@ test "in a regatta's pause, R isn't offered and does nothing, and Q asks" {
 
 test "all through a regatta, Q stops the clock and asks, and a no goes back to the same page" {
   set_time_limit(120s)
-  var game = game_of(regatta_at(each(RegattaMoment.all)), (40, 12)), before = game.play(page_down)
-  for no in ["n", "N", " ", "p", "P", "\x1b", "\r"] {
-    asking = game.play("qQrm1ad" + page_up, 3)
-    expect asking.contains("Quit this regatta?") and asking.count("╭") == 1
-    expect game.session.next_timeout() is none
-    expect game.play(no) == before and not game.session.has_quit()
-  }
-
+  var game = game_of(regatta_at(each(RegattaMoment.all)), (40, 12))
+  game.expect_every_no_to_go_back("qQrm1ad", ["Quit this regatta?"])
   _ = game.play("qy")
   expect game.session.has_quit()
 }
@@ -616,13 +645,8 @@ fn held_regatta() -> App {
 
 test "in an unfinished regatta, T stops the clock and asks, and a no goes back to the same page" {
   set_time_limit(120s)
-  var game = game_of(held_regatta(), (40, 12)), before = game.play(page_down)
-  for no in ["n", "N", " ", "p", "P", "\x1b", "\r"] {
-    asking = game.play("tTqrm1ad" + page_up, 3)
-    expect asking.contains("Quit this regatta?") and asking.contains("Y quit to the title")
-    expect game.session.next_timeout() is none
-    expect game.play(no) == before and not game.session.has_quit()
-  }
+  var game = game_of(held_regatta(), (40, 12))
+  game.expect_every_no_to_go_back("tTqrm1ad", ["Quit this regatta?", "Y quit to the title"])
 }
 
 test "T and then Y leaves an unfinished regatta for the title, and nothing of it comes along" {
@@ -675,13 +699,8 @@ test "one Enter too many after the last heat asks, and only Y then leaves the fi
 }
 
 test "at the final table, Enter asks, and a no goes back to the same page" {
-  var game = game_of(regatta_at(:final_table), (40, 12)), before = game.play(page_down)
-  for no in ["n", "N", " ", "p", "P", "\x1b", "\r"] {
-    asking = game.play("\rtTqrm1ad" + page_up, 3)
-    expect asking.contains("Leave this table?") and asking.count("╭") == 1
-    expect game.play(no) == before and not game.session.has_quit()
-  }
-
+  var game = game_of(regatta_at(:final_table), (40, 12))
+  game.expect_every_no_to_go_back("\rtTqrm1ad", ["Leave this table?"])
   expect game.app.level == :ruthless and game.app.format == :regatta
 }
 
