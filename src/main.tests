@@ -330,14 +330,14 @@ test "with 256 colors, open water has the key's color for the shade that the riv
   set_up(of_256_colors)
   Stdin.after(1s, "\r")
   screens = screens_at([500ms, 14025ms])
-  (key, pixels) = (key_colors(screens[0]), view.pixels_of(screens[1]))
+  (key, pixels) = (key_colors(screens[0]), picture.pixels_of(screens[1]))
   expect key_colors(screens[1]) == key
 
   var same_race = App(3, :color_256)
   same_race.obey(:confirm)
   while same_race.heat.race.ticks < 200 { same_race.tick() }
   seen = same_race.heat.film()
-  open = basin.centers.filter(point => not view.may_be_covered(same_race, point))
+  open = basin.centers.filter(point => not picture.may_be_covered(same_race, point))
   expect Set.of(open.map(point => seen.shade_at(point))).size >= 10
   for point in open {
     color = pixels[point.y.to_int_clamped() + 3][point.x.to_int_clamped()]

@@ -1,5 +1,7 @@
 import colors
 import extra/tui { Run }
+import ./app { App }
+import ./harness { game_of }
 
 fn lightness(paint: Paint) -> F64 { paint.dot(vec3(0.3, 0.59, 0.11)) }
 
@@ -68,5 +70,52 @@ test "with 256 colors, a boat that has gone soggy still shows on every shade" {
       painted = with_boat(under, soggy, boat_paints[entry], boat.hull.position, 1.0)
       expect (shown_in_256(painted) - shown_in_256(under)).length() > 0.05
     }
+  }
+}
+
+// Whether a boat, the dots ahead of it, the tap, the drain or the line may be drawn over a point.
+pub fn may_be_covered(app: App, point: Point) -> Bool {
+  app.heat.race.boats.any(boat => (boat.hull.position - point).length() < 4.5)
+    or (app.heat.own_boat().hull.position - point).length() < 10.0
+    or (current.tap - point).length() < 7.0
+    or (current.drain - point).length() <= current.mouth_radius
+    or (basin.distance_along(point) - race.line_distance).abs() < 1.0
+}
+
+// The color of each pixel, row by row. Each character holds an upper pixel and a lower one.
+pub fn pixels_of(frame: Frame) -> List<List<tui.Color>> {
+  var pixels = List<List<tui.Color>>()
+  for runs in frame.runs() {
+    var upper = List<tui.Color>(), lower = List<tui.Color>()
+    for run in runs {
+      for mark in run.text.chars {
+        upper.push(if mark == '▀' { run.style.color } else { run.style.background })
+        lower.push(run.style.background)
+      }
+    }
+
+    pixels.push(upper)
+    pixels.push(lower)
+  }
+
+  pixels
+}
+
+test "a screen of 80 by 24 shows each open cell in its own color for the shade that rivals see" {
+  set_time_limit(120s)
+  expect Set.of(List.filled_by(16, shade => film_color(shade, :full_color))).size == 16
+
+  var game = game_of(App(1))
+  game.app.obey(:confirm)
+  for _ in 0..900 { game.app.tick() }
+
+  pixels = pixels_of(game.frame())
+  seen = Film(game.app.heat.race.surface)
+  open = basin.centers.filter(point => not may_be_covered(game.app, point))
+  expect open.size > basin.cell_count * 2 / 3 and open.count(point => seen.shade_at(point) > 2) > 50
+  for point in open {
+    // The basin starts below the top line and one pixel of margin.
+    color = pixels[point.y.to_int_clamped() + 3][point.x.to_int_clamped()]
+    expect color == film_color(seen.shade_at(point), :full_color)
   }
 }
