@@ -1,6 +1,7 @@
 import math { pi }
 import random
 import vectors { vec2 }
+import ./film { Look, with_patch }
 import ./harness { game_of }
 import ./heat
 import ./pilot { Pilot }
@@ -72,4 +73,10 @@ test "a player who dawdles is told each lap, and that the rivals came first" {
 
   expect calls.has("Lap 2") and calls.has("Last lap")
   expect game.screen().contains("You came 4th") and game.screen().contains("4th  You   ")
+}
+
+test "the player is warned of the same thick soap on every terminal" {
+  (shade, look) = (each(9, 10), each(Look.all))
+  called = call(app.racing_in(with_patch(shade, look)))
+  expect (called == "Thick soap. Find cleaner water") == (shade == 10)
 }

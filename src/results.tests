@@ -2,6 +2,7 @@ import random
 import ./app { App, after_heats, regatta_at, squander, stranded }
 import ./film { Look }
 import ./harness { Game, game_of }
+import ./heat { raced }
 import ./pilot { Pilot }
 import ./points { gold, moss, ruby, you }
 import ./water
@@ -41,6 +42,21 @@ test "a player who steers well wins, and is shown the results" {
   screen = game.screen()
   expect screen.contains("You win!") and screen.contains("Lap 3/3   1st")
   expect screen.contains("still on lap")
+}
+
+test "the player is told of a win only if nobody finished sooner" {
+  set_time_limit(120s)
+  verdicts = ["You win!", "You came 2nd", "You came 3rd", "You came 4th"]
+  var places_seen = Set<Int>()
+  for seed in 0..6 {
+    heat = raced(seed, :keen, :keen)
+    :finished(own_tick) = heat.own_boat().status else continue
+    sooner = heat.race.boats.count(boat => boat.status is :finished(tick) and tick < own_tick)
+    expect verdict(heat) == verdicts[sooner]
+    places_seen.add(sooner)
+  }
+
+  expect places_seen.size >= 3
 }
 
 test "a heat is scored once it has ended, and the next starts on its water" {
