@@ -49,13 +49,13 @@ test "on the water that earlier heats left, heats still come to an end and most 
   expect finishers >= 13
 }
 
-// The boats' names from the island outward, going by where their hulls are.
-fn line_up(heat: Heat) -> Text {
+// The boats' names from the island outward, before the start. Their hulls have to be in the lanes
+// that the race has on record.
+pub fn line_up(heat: Heat) -> Text {
   entries: List<Entry> = [0, 1, 2, 3]
-  entries
-    .sorted_by(entry => basin.radius_at(heat.race.boats[entry].hull.position))
-    .map(entry => name_of(entry))
-    .join(", ")
+  outward = entries.sorted_by(entry => basin.radius_at(heat.race.boats[entry].hull.position))
+  for lane, entry in outward { expect heat.race.lanes[entry] == lane }
+  outward.map(entry => name_of(entry)).join(", ")
 }
 
 test "each heat starts every boat one lane farther out, and the outermost in the innermost" {

@@ -2,9 +2,7 @@
 // at the final table.
 import ./app { App, RegattaMoment, races_like, regatta_at, squander, stranded, unfinished_moments }
 import ./harness { Game, game_of, left, page_down, page_up, right }
-import ./heat
-import ./points { gold, moss, ruby, you }
-import ./race
+import ./heat { Heat, line_up }
 
 const ways_to_say_no: List<Text> = ["n", "N", " ", "p", "P", "\x1b", "\r"]
 
@@ -95,12 +93,6 @@ test "all through a regatta, Q stops the clock and asks, and a no goes back to t
   expect game.session.has_quit()
 }
 
-// The boats' names, from the island outward.
-fn Game.lanes(self) -> Text {
-  entries: List<race.Entry> = [you, ruby, moss, gold]
-  entries.sorted_by(entry => @app.heat.race.lanes[entry]).map(heat.name_of).join(", ")
-}
-
 // Whether the screen is, to the last color, that of a game just opened with this seed and these
 // keys.
 fn Game.looks_just_opened(edit self, seed: Int, keys: Str) -> Bool {
@@ -119,17 +111,18 @@ test "T goes from a pause to the title, where the boats stand in the lanes of th
   title = game.play(each("t", "T"))
   expect title.contains("[3 ruthless]") and title.contains("[single race]")
   expect title.contains("0:00.00   Drops 120") and not title.contains("T title")
-  expect game.looks_just_opened(4, "3") and game.lanes() == "Ruby, Gold, Moss, You"
+  expect game.looks_just_opened(4, "3") and line_up(game.app.heat) == "Ruby, Gold, Moss, You"
 
   expect game.play("tT") == title
-  expect game.play("\r").contains("Ready... 3") and game.lanes() == "Ruby, Gold, Moss, You"
+  expect game.play("\r").contains("Ready... 3")
+    and line_up(game.app.heat) == "Ruby, Gold, Moss, You"
 }
 
 test "T leaves a paused countdown, only a start uses up a draw, and Q then quits at once" {
   var game = game_of(App(3))
   expect game.play("\r", 10).contains("Ready") and game.play(" ").contains("T title")
   _ = game.play("t\r t")
-  expect game.looks_just_opened(5, "") and game.lanes() == "You, Gold, Ruby, Moss"
+  expect game.looks_just_opened(5, "") and line_up(game.app.heat) == "You, Gold, Ruby, Moss"
   _ = game.play("q")
   expect game.session.has_quit()
 }
@@ -148,7 +141,7 @@ test "T leaves the results while the rivals race on, and keeps what was chosen t
   expect game.looks_just_opened(4, "2m")
 
   expect game.play("\r").contains("Heat 1/4") and game.app.heat.race.surface.soap.sum() == 0
-  expect races_like(edit game.app, heat.Heat(4, :keen))
+  expect races_like(edit game.app, Heat(4, :keen))
 }
 
 test "T leaves the final table at once, and none of its points reach the next regatta" {
@@ -162,7 +155,7 @@ test "T leaves the final table at once, and none of its points reach the next re
   _ = quitter.play("q")
   expect quitter.session.has_quit()
 
-  expect game.play("\r").contains("Heat 1/4") and game.lanes() == "Ruby, Gold, Moss, You"
+  expect game.play("\r").contains("Heat 1/4") and line_up(game.app.heat) == "Ruby, Gold, Moss, You"
   expect game.app.regatta?.ended_heats(game.app.heat.race) == []
 }
 
@@ -200,7 +193,7 @@ test "T and then Y leaves an unfinished regatta for the title, and nothing of it
   expect game.looks_just_opened(4, "3m") and not game.session.has_quit()
 
   expect game.play("\r").contains("Heat 1/4") and game.app.regatta?.earlier == []
-  expect races_like(edit game.app, heat.Heat(4, :ruthless))
+  expect races_like(edit game.app, Heat(4, :ruthless))
 }
 
 test "T doesn't change the question that Q asked, so Y still quits" {
@@ -242,7 +235,8 @@ test "one Enter too many after the last heat asks, and only Y then leaves the fi
   expect game.play("\rqt1").contains("Leave this table?") and not game.session.has_quit()
   expect game.play("n") == final_table and final_table.contains("[3 ruthless]")
 
-  expect game.play("2\ry").contains("Heat 1/4") and game.lanes() == "Ruby, Gold, Moss, You"
+  expect game.play("2\ry").contains("Heat 1/4")
+    and line_up(game.app.heat) == "Ruby, Gold, Moss, You"
   expect game.app.heat.race.surface.soap.sum() == 0 and game.app.regatta?.earlier == []
-  expect races_like(edit game.app, heat.Heat(4, :keen))
+  expect races_like(edit game.app, Heat(4, :keen))
 }
