@@ -189,6 +189,21 @@ test "without colors, the same seed gives a race of its own" {
   expect text.lines()[0].trim_end().ends_with(" 5 to spare")
 }
 
+test "the example in README.md runs as it says" {
+  set_up(no_color)
+  for (time, keys) in [(1s, "3\r"), (4200ms, "a"), (4700ms, "d"), (5500ms, "q")] {
+    Stdin.after(time, keys)
+  }
+
+  [countdown, racing, asking] =
+    screens_at([1500ms, 5s, 6s]).map(screen => screen.text()) else panic("a screen is missing")
+  for shown in ["Ready... 3", "You >   Y →|", "1st You  120     2nd Gold 120     3rd Moss 120"] {
+    expect countdown.contains(shown)
+  }
+
+  expect racing.contains("Drops 118") and asking.contains("Quit this race?")
+}
+
 test "Enter carries on from a pause, and the race is as if there had been none" {
   set_time_limit(120s)
   set_up(full_color)
