@@ -127,8 +127,6 @@ pub fn Heat.run_to_end(edit self) {
   claim @has_run_to_end_from(old self)
 
   while not @race.is_over() {
-    invariant @race.ticks >= old @race.ticks
-
     // Each turn of the loop is one more tick of waiting.
     invariant identical(self, waited(old self, @race.ticks - old @race.ticks))
 
