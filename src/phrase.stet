@@ -8,6 +8,7 @@ pub fn words(text: Str, style: Style = Style {}) -> Phrase { [Run { text, style 
 
 // Puts spaces before a phrase. If they have the style of the words beside them, the terminal is
 // spared a change of style.
-pub fn after_gap(spaces: Size, phrase: Phrase, style: Style = Style {}) -> Phrase {
-  [Run { text: " ".repeat(spaces), style }] + phrase
+pub fn after_gap(spaces: Size, take phrase: Phrase, style: Style = Style {}) -> Phrase {
+  phrase.insert(0, Run { text: " ".repeat(spaces), style })
+  phrase
 }

@@ -45,9 +45,9 @@ pub fn top_line(app: App, columns: Size) {
 fn outlook(boat: Boat, room: Int) -> Phrase {
   spare = spare_drops(boat)
   style = Style { color: if spare < 0 { :red } else { :cyan } }
-  verdict = words(if spare < 0 { "{-spare} short" } else { "{spare} to spare" }, style)
-  bar = gauge(boat.drops_left, room: room - 2 * word_gap - tui.row_width(verdict), style: style)
-  after_gap(word_gap, bar) + after_gap(word_gap, verdict, style)
+  verdict = if spare < 0 { "{-spare} short" } else { "{spare} to spare" }
+  bar = gauge(boat.drops_left, room: room - 2 * word_gap - verdict.size, style: style)
+  after_gap(word_gap, bar) + after_gap(word_gap, words(verdict, style), style)
 }
 
 // However few cells it has, it stands for all of a boat's drops.
@@ -98,8 +98,13 @@ fn swatch(shade: Shade, look: Look) -> Run {
 }
 
 // Puts the margin before the first phrase, and `gap` spaces before each of the others.
-fn spaced(phrases: [Phrase], gap: Size) -> List<Phrase> {
-  List.filled_by(phrases.size, at => after_gap(if at == 0 { margin } else { gap }, phrases[at]))
+fn spaced(take phrases: List<Phrase>, gap: Size) -> List<Phrase> {
+  var all = List<Phrase>()
+  for at, phrase in take phrases {
+    all.push(after_gap(if at == 0 { margin } else { gap }, phrase))
+  }
+
+  all
 }
 
 fn width_of(phrases: [Phrase]) -> Int { phrases.sum(phrase => tui.row_width(phrase)) }
