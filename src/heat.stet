@@ -1,5 +1,4 @@
 // One race between the player and three rivals.
-import arrays
 import random
 import ./film { Film, Look }
 import ./hull { Side }
@@ -50,9 +49,12 @@ pub fn Heat.new(seed: Int, level: Level, look: Look = :full_color) -> Heat {
 
   var lanes: [Entry; race.boat_count] = [0, 1, 2, 3], rng = random.new(seed)
   rng.shuffle(edit lanes)
-  pilots: [Pilot; rival_count] =
-    arrays.filled_by(rival => Pilot(tempers[rival], level, random.stream(seed, entry_of(rival))))
+  pilots = [new_pilot(0, level, seed), new_pilot(1, level, seed), new_pilot(2, level, seed)]
   Heat { race: Race(lanes), look, pilots }
+}
+
+fn new_pilot(rival: Rival, level: Level, seed: Int) -> Pilot {
+  Pilot(tempers[rival], level, random.stream(seed, entry_of(rival)))
 }
 
 // The heat that follows this one in a regatta, against the same rivals and on the same water.
@@ -60,7 +62,8 @@ pub fn Heat.next(self) -> Heat {
   claim identical(result.race, @race.next())
   claim every at in 0..3 { identical(result.pilots[at], @pilots[at].restarted()) }
 
-  pilots = arrays.map(@pilots, rival => rival.restarted())
+  var pilots = copy @pilots
+  for edit rival in pilots { rival = rival.restarted() }
   Heat { race: @race.next(), look: @look, pilots }
 }
 
